@@ -1,0 +1,55 @@
+// Points and lengths of time, in whole seconds.
+import time
+
+// Seconds since 1970 in UTC, in the years that a certificate can name, which are 0 to 9999.
+pub type Time = distinct Int where -62_167_219_200 <= it <= 253_402_300_799
+
+pub const last_time: Time = 253_402_300_799
+
+// A length of time, up to the 10,000 years that Time covers.
+pub type Seconds = distinct Int where 0 <= it <= 315_569_520_000
+
+// How long a certificate is valid for.
+pub type Lifetime = Seconds where it > 0
+
+// When a certificate is valid. As in X.509, both ends are included.
+pub data Window { not_before: Time, not_after: Time } where not_before <= not_after
+
+pub Time is Shown, FromText {
+  misfit = "must be a date, or a time in whole seconds such as 2027-03-01T09:30:00Z"
+
+  fn text(self) -> Text {
+    time.Timestamp.of(Moment.from_seconds(Int(self))).format_fixed(0)
+  }
+
+  fn read(text: Str) -> Time? {
+    if time.Date.parse(text) is some(date) { return Time.of(date.start_of_day().seconds()) }
+    timestamp = time.Timestamp.parse(text) catch _ { return none }
+
+    // A fraction is refused, since rounding it either way would move an end of validity.
+    (seconds, 0) = timestamp.to_parts() else return none
+    Time.of(seconds)
+  }
+}
+
+const units: [(Str, Int); 4] = [("d", 86_400), ("h", 3600), ("m", 60), ("s", 1)]
+
+pub Seconds is Shown, FromText {
+  misfit = "must be a length of time in whole seconds, such as 30d, 12h or 1d30m"
+
+  fn text(self) -> Text {
+    var text = "", left = Int(self)
+    for (unit, size) in units {
+      if left >= size { text.add("{left / size}{unit}") }
+      left %= size
+    }
+
+    if text.is_empty() { "0s" } else { text }
+  }
+
+  fn read(text: Str) -> Seconds? {
+    duration = try time.parse_duration(text)
+    if Duration.from_seconds(duration.seconds()) != duration { return none }
+    Seconds.of(duration.seconds())
+  }
+}

@@ -1,0 +1,28 @@
+test "a time is read from a date or a timestamp, and printed in UTC" {
+  expect Time.read("1970-01-02") == Time(86_400)
+  expect Time.read("1970-01-01T02:00:01+02:00") == Time(1)
+  expect Time.read("1969-12-31T23:59:59.000Z") == Time(-1)
+  expect "{Time(1_799_280_000)}" == "2027-01-07T00:00:00Z"
+  expect "{last_time}" == "9999-12-31T23:59:59Z"
+}
+
+test "what isn't a time in whole seconds is refused" {
+  expect Time.read(each("", "2027-02-29", "2027-01-07T00:00:00", "2027-01-07T00:00:00.5Z")) is none
+  expect Time.read("9999-12-31T23:59:59-01:00") is none
+}
+
+test "a length of time is read and printed with units" {
+  expect Seconds.read("1y") == Seconds(365 * 86_400)
+  expect Seconds.read("36h1s") == Seconds(129_601)
+  expect "{Seconds(129_601)}" == "1d12h1s"
+  expect "{Seconds(0)}" == "0s"
+}
+
+test "what isn't a length of time in whole seconds is refused" {
+  expect Seconds.read(each("", "30", "-1s", "1.5s", "10ms", "20000y")) is none
+}
+
+test "what's printed reads back" (at: Time, length: Seconds) {
+  expect Time.read("{at}") == at
+  expect Seconds.read("{length}") == length
+}
