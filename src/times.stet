@@ -4,8 +4,6 @@ import time
 // Seconds since 1970 in UTC, in the years that a certificate can name, which are 0 to 9999.
 pub type Time = distinct Int where -62_167_219_200 <= it <= 253_402_300_799
 
-pub const last_time: Time = 253_402_300_799
-
 // A length of time, up to the 10,000 years that Time covers.
 pub type Seconds = distinct Int where 0 <= it <= 315_569_520_000
 
@@ -14,6 +12,8 @@ pub type Lifetime = Seconds where it > 0
 
 // When a certificate is valid. As in X.509, both ends are included.
 pub data Window { not_before: Time, not_after: Time } where not_before <= not_after
+
+pub const all_time = Window { not_before: -62_167_219_200, not_after: 253_402_300_799 }
 
 pub Time is Shown, FromText {
   misfit = "must be a date, or a time in whole seconds such as 2027-03-01T09:30:00Z"

@@ -3,7 +3,7 @@ test "a time is read from a date or a timestamp, and printed in UTC" {
   expect Time.read("1970-01-01T02:00:01+02:00") == Time(1)
   expect Time.read("1969-12-31T23:59:59.000Z") == Time(-1)
   expect "{Time(1_799_280_000)}" == "2027-01-07T00:00:00Z"
-  expect "{last_time}" == "9999-12-31T23:59:59Z"
+  expect "{all_time.not_after}" == "9999-12-31T23:59:59Z"
 }
 
 test "what isn't a time in whole seconds is refused" {

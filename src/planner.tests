@@ -1,0 +1,86 @@
+import ./inventory { Kind, Name }
+import ./times { Seconds }
+
+// Adds a certificate that's valid until `end`, and is due 10 seconds before that.
+fn Inventory.put(
+  edit self,
+  name: Name,
+  issuer: Str?,
+  end: Time,
+  from: Time = 0,
+  lead_time: Seconds = 10,
+  lifetime: Lifetime = 100,
+) {
+  _ = @add(Certificate {
+    name,
+    kind: Kind { lead_time, lifetime },
+    issuer: issuer.map(known => @find(known) else panic("a test adds issuers first")),
+    window: Window { not_before: from, not_after: end },
+  })
+}
+
+fn Plan.summary(self) -> List<Text> {
+  @renewals.map(
+    Renewal {
+      id,
+      reason,
+      window,
+    } => "{@outcome.at(id).name} {reason.name} {Int(window.not_before)}..{Int(window.not_after)}"
+  )
+}
+
+test "an empty inventory has an empty plan" { expect plan(Inventory.new(), 0).renewals.is_empty() }
+
+test "a certificate is due from the first second of its lead time" {
+  var inventory = Inventory.new()
+  inventory.put("root", none, 1000)
+  inventory.put("leaf", "root", 60)
+  expect plan(inventory, 49).renewals.is_empty()
+  expect plan(inventory, 50).summary() == ["leaf due 50..149"]
+}
+
+test "renewing an issuer reissues all that's below it, and nothing else" {
+  var inventory = Inventory.new()
+  inventory.put("root", none, 1000)
+  inventory.put("east", "root", 60, lifetime: 500)
+  inventory.put("west", "root", 900)
+  inventory.put("team", "east", 900, lifetime: 200)
+  inventory.put("api", "team", 900)
+  inventory.put("web", "west", 900)
+  expect plan(inventory, 50).summary()
+    == ["east due 50..549", "team issuer_reissued 50..249", "api issuer_reissued 50..149"]
+}
+
+test "a certificate that three renewals reach appears once" {
+  var inventory = Inventory.new()
+  inventory.put("root", none, 55)
+  inventory.put("east", "root", 55)
+  inventory.put("api", "east", 55)
+  expect plan(inventory, 50).summary()
+    == ["root due 50..149", "east due 50..149", "api due 50..149"]
+}
+
+test "a certificate ends with its issuer, whether or not that is renewed" {
+  var inventory = Inventory.new()
+  inventory.put("root", none, 80)
+  inventory.put("east", "root", 55)
+  inventory.put("api", "east", 900)
+  expect plan(inventory, 50).summary() == ["east due 50..80", "api issuer_reissued 50..80"]
+}
+
+test "a renewal waits for an issuer that isn't valid yet" {
+  var inventory = Inventory.new()
+  inventory.put("next", none, 1000, from: 70)
+  inventory.put("api", "next", 55)
+  inventory.put("old", none, 55)
+  expect plan(inventory, 50).summary() == ["old due 50..149", "api due 70..169"]
+}
+
+test "the longest lead time and lifetime stay within the calendar" {
+  var inventory = Inventory.new()
+  first = all_time.not_before
+  inventory.put("root", none, first, first, lead_time: 315_569_520_000, lifetime: 315_569_520_000)
+  start = each(first, all_time.not_after)
+  expect plan(inventory, start).renewals.map(renewal => renewal.window)
+    == [Window { not_before: start, not_after: all_time.not_after }]
+}
