@@ -53,6 +53,18 @@ pub fn Inventory.at(self, id: CertificateId) -> read Certificate {
   @certificates.at(id)
 }
 
+pub fn Inventory.position_of(self, id: CertificateId) -> Size {
+  require @has(id)
+
+  @certificates.by_id.position_of(id)
+}
+
+pub fn Inventory.id_at(self, position: Size) -> CertificateId {
+  require position < @size()
+
+  @certificates.by_id.id_at(position)
+}
+
 // Lists every certificate, each after its issuer.
 pub fn Inventory.ids(self) -> List<CertificateId> { @certificates.by_id.ids() }
 

@@ -1,6 +1,11 @@
 // Works out which certificates to renew, when, and for how long.
 import ./inventory { Certificate, CertificateId, Inventory }
-import ./times { Lifetime, Time, Window, all_time }
+import ./times { Lifetime, Seconds, Time, Window, all_time }
+
+// A plan begins at `start`, and covers what's due by then or within `ahead` after it.
+pub data Period { start: Time, ahead: Seconds = 0 }
+
+fn Period.end(self) -> Int { Int(@start) + Int(@ahead) }
 
 // A certificate that's both due and below a reissued issuer counts as due.
 pub type Reason = due | issuer_reissued
@@ -13,26 +18,60 @@ pub data Plan {
   outcome: Inventory,       // the inventory once they've all been done, with the same ids
 }
 
-pub fn plan(inventory: Inventory, start: Time) -> Plan {
+pub fn plan(inventory: Inventory, period: Period) -> Plan {
+  first_due = earliest_at_or_below(inventory, due_time)
   var outcome = inventory, renewals = List<Renewal>(), renewed = Set<CertificateId>()
 
   // Each certificate is visited once, and after its issuer, so a cascade needs no search.
-  for id in inventory.ids() {
+  for position in 0..inventory.size() {
+    id = inventory.id_at(position)
     certificate = inventory.at(id)
-    is_due = due_time(certificate) <= Int(start)
+    is_due = due_time(certificate) <= period.end()
     is_triggered = certificate.issuer is some(issuer) and renewed.has(issuer)
     if not is_due and not is_triggered { continue }
 
-    // An issuer can't sign before its own window starts.
+    // Nothing below a renewed certificate can go before it, so it goes when the first of them is
+    // due. An issuer can't sign before its own window starts.
     limit = issuer_window(outcome, certificate)
-    window = window_within(limit, max(start, limit.not_before), certificate.kind.lifetime)
+    at = if is_triggered {
+      limit.not_before
+    } else {
+      Time(max(first_due[position], Int(max(period.start, limit.not_before))))
+    }
+
+    window = window_within(limit, at, certificate.kind.lifetime)
     outcome.reissue(id, window)
     renewed.add(id)
     renewals.push(Renewal { id, reason: if is_due { :due } else { :issuer_reissued }, window })
   }
 
-  renewals.sort_by(renewal => renewal.window.not_before)
+  sort_by_urgency(edit renewals, inventory)
   Plan { renewals, outcome }
+}
+
+// Orders renewals by time. Among those in the same second, what expires first goes first, after the
+// issuers that it needs.
+fn sort_by_urgency(edit renewals: List<Renewal>, inventory: Inventory) {
+  first_expiry = earliest_at_or_below(inventory, certificate => Int(certificate.window.not_after))
+  renewals.sort_by(renewal => {
+    position = inventory.position_of(renewal.id)
+    (renewal.window.not_before, first_expiry[position], position)
+  })
+}
+
+// For each position, the earliest of the times of that certificate and all those below it.
+fn earliest_at_or_below(inventory: Inventory, time_of: fn(Certificate) -> Int) -> List<Int> {
+  var earliest = List.filled(inventory.size(), Int.max_value())
+  for position in reverse 0..inventory.size() {
+    certificate = inventory.at(inventory.id_at(position))
+    earliest[position] = min(earliest[position], time_of(certificate))
+    if certificate.issuer is some(issuer) {
+      above = inventory.position_of(issuer)
+      earliest[above] = min(earliest[above], earliest[position])
+    }
+  }
+
+  earliest
 }
 
 // When a certificate's lead time begins. This isn't a Time, since it may be before the year 0.

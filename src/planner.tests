@@ -1,5 +1,4 @@
 import ./inventory { Kind, Name }
-import ./times { Seconds }
 
 // Adds a certificate that's valid until `end`, and is due 10 seconds before that.
 fn Inventory.put(
@@ -19,6 +18,10 @@ fn Inventory.put(
   })
 }
 
+fn Inventory.plan_from(self, start: Time, ahead: Seconds = 0) -> Plan {
+  plan(self, Period { start, ahead })
+}
+
 fn Plan.summary(self) -> List<Text> {
   @renewals.map(
     Renewal {
@@ -29,14 +32,16 @@ fn Plan.summary(self) -> List<Text> {
   )
 }
 
-test "an empty inventory has an empty plan" { expect plan(Inventory.new(), 0).renewals.is_empty() }
+test "an empty inventory has an empty plan" {
+  expect Inventory.new().plan_from(0).renewals.is_empty()
+}
 
 test "a certificate is due from the first second of its lead time" {
   var inventory = Inventory.new()
   inventory.put("root", none, 1000)
   inventory.put("leaf", "root", 60)
-  expect plan(inventory, 49).renewals.is_empty()
-  expect plan(inventory, 50).summary() == ["leaf due 50..149"]
+  expect inventory.plan_from(49).renewals.is_empty()
+  expect inventory.plan_from(50).summary() == ["leaf due 50..149"]
 }
 
 test "renewing an issuer reissues all that's below it, and nothing else" {
@@ -47,7 +52,7 @@ test "renewing an issuer reissues all that's below it, and nothing else" {
   inventory.put("team", "east", 900, lifetime: 200)
   inventory.put("api", "team", 900)
   inventory.put("web", "west", 900)
-  expect plan(inventory, 50).summary()
+  expect inventory.plan_from(50).summary()
     == ["east due 50..549", "team issuer_reissued 50..249", "api issuer_reissued 50..149"]
 }
 
@@ -56,7 +61,7 @@ test "a certificate that three renewals reach appears once" {
   inventory.put("root", none, 55)
   inventory.put("east", "root", 55)
   inventory.put("api", "east", 55)
-  expect plan(inventory, 50).summary()
+  expect inventory.plan_from(50).summary()
     == ["root due 50..149", "east due 50..149", "api due 50..149"]
 }
 
@@ -65,7 +70,7 @@ test "a certificate ends with its issuer, whether or not that is renewed" {
   inventory.put("root", none, 80)
   inventory.put("east", "root", 55)
   inventory.put("api", "east", 900)
-  expect plan(inventory, 50).summary() == ["east due 50..80", "api issuer_reissued 50..80"]
+  expect inventory.plan_from(50).summary() == ["east due 50..80", "api issuer_reissued 50..80"]
 }
 
 test "a renewal waits for an issuer that isn't valid yet" {
@@ -73,7 +78,7 @@ test "a renewal waits for an issuer that isn't valid yet" {
   inventory.put("next", none, 1000, from: 70)
   inventory.put("api", "next", 55)
   inventory.put("old", none, 55)
-  expect plan(inventory, 50).summary() == ["old due 50..149", "api due 70..169"]
+  expect inventory.plan_from(50).summary() == ["old due 50..149", "api due 70..169"]
 }
 
 test "the longest lead time and lifetime stay within the calendar" {
@@ -81,6 +86,38 @@ test "the longest lead time and lifetime stay within the calendar" {
   first = all_time.not_before
   inventory.put("root", none, first, first, lead_time: 315_569_520_000, lifetime: 315_569_520_000)
   start = each(first, all_time.not_after)
-  expect plan(inventory, start).renewals.map(renewal => renewal.window)
+  expect inventory.plan_from(start).renewals.map(renewal => renewal.window)
     == [Window { not_before: start, not_after: all_time.not_after }]
+}
+
+test "looking ahead dates each renewal at the start of its lead time" {
+  var inventory = Inventory.new()
+  inventory.put("root", none, 1000)
+  inventory.put("later", "root", 81)
+  inventory.put("last", "root", 80)
+  inventory.put("east", "root", 70)
+  inventory.put("api", "east", 900)
+  expect inventory.plan_from(50, ahead: 20).summary()
+    == ["east due 60..159", "api issuer_reissued 60..159", "last due 70..169"]
+}
+
+test "an issuer's renewal is brought forward for the first certificate that's due below it" {
+  var inventory = Inventory.new()
+  inventory.put("root", none, 100)
+  inventory.put("east", "root", 900)
+  inventory.put("api", "east", 70)
+  expect inventory.plan_from(50, ahead: 40).summary()
+    == ["root due 60..159", "east issuer_reissued 60..159", "api due 60..159"]
+  expect inventory.plan_from(50, ahead: 39).summary() == ["api due 60..159"]
+}
+
+test "within one second, the chain that expires first goes first" {
+  var inventory = Inventory.new()
+  inventory.put("root", none, 60)
+  inventory.put("east", "root", 58)
+  inventory.put("west", "root", 900)
+  inventory.put("api", "east", 900)
+  inventory.put("web", "west", 51)
+  expect inventory.plan_from(50).renewals.map(renewal => inventory.at(renewal.id).name)
+    == ["root", "west", "web", "east", "api"]
 }
