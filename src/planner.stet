@@ -18,7 +18,22 @@ pub data Plan {
   outcome: Inventory,       // the inventory once they've all been done, with the same ids
 }
 
+// A certificate that's about to be renewed, and when.
+pub data Request { certificate: Certificate, at: Time }
+
+// Plans renewals that last for their kind's lifetime.
 pub fn plan(inventory: Inventory, period: Period) -> Plan {
+  plan_with_policy(inventory, period, (request, _) => request.certificate.kind.lifetime)
+}
+
+// Plans renewals that last for as long as `policy` says, unless the issuer ends sooner. The policy
+// is asked once for each renewal, and is given an inventory in which that certificate's issuers
+// already have their new windows. If it fails, so does the plan.
+pub fn plan_with_policy<E>(
+  inventory: Inventory,
+  period: Period,
+  policy: readonly fn(Request, Inventory) -> Lifetime fails E,
+) -> Plan {
   first_due = earliest_at_or_below(inventory, due_time)
   var outcome = inventory, renewals = List<Renewal>(), renewed = Set<CertificateId>()
 
@@ -39,7 +54,8 @@ pub fn plan(inventory: Inventory, period: Period) -> Plan {
       Time(max(first_due[position], Int(max(period.start, limit.not_before))))
     }
 
-    window = window_within(limit, at, certificate.kind.lifetime)
+    lifetime = policy(Request { certificate, at }, outcome)
+    window = window_within(limit, at, lifetime)
     outcome.reissue(id, window)
     renewed.add(id)
     renewals.push(Renewal { id, reason: if is_due { :due } else { :issuer_reissued }, window })

@@ -121,3 +121,40 @@ test "within one second, the chain that expires first goes first" {
   expect inventory.plan_from(50).renewals.map(renewal => inventory.at(renewal.id).name)
     == ["root", "west", "web", "east", "api"]
 }
+
+fn chain_of_three() -> Inventory {
+  var inventory = Inventory.new()
+  inventory.put("root", none, 55)
+  inventory.put("east", "root", 900)
+  inventory.put("api", "east", 900)
+  inventory
+}
+
+fn half_of_what_the_issuer_has_left(request: Request, inventory: Inventory) -> Lifetime {
+  issuer = request.certificate.issuer else return 400
+  Lifetime((Int(inventory.at(issuer).window.not_after - request.at) + 1) / 2)
+}
+
+test "a policy sees the issuers as they'll be at the renewal" {
+  expect plan_with_policy(chain_of_three(), Period { start: 50 }, half_of_what_the_issuer_has_left)
+      .summary()
+    == ["root due 50..449", "east issuer_reissued 50..249", "api issuer_reissued 50..149"]
+}
+
+test "a policy can't make a certificate outlive its issuer" {
+  greedy = plan_with_policy(chain_of_three(), Period { start: 50 }, (request, _) => {
+    if request.certificate.issuer is none { 1 } else { 5000 }
+  })
+
+  expect greedy.summary()
+    == ["root due 50..50", "east issuer_reissued 50..50", "api issuer_reissued 50..50"]
+}
+
+data Retired { name: Text }
+
+test "a policy's failure reaches the caller" {
+  expect plan_with_policy(chain_of_three(), Period { start: 50 }, (request, _) => {
+    if request.certificate.name == "east" { fail Retired { name: request.certificate.name } }
+    100
+  }) fails Retired { name: "east" }
+}
