@@ -5,13 +5,16 @@ import ./times { Lifetime, Seconds, Time, Window, all_time }
 // A plan begins at `start`, and covers what's due by then or within `ahead` after it.
 pub data Period { start: Time, ahead: Seconds = 0 }
 
-fn Period.end(self) -> Int { Int(@start) + Int(@ahead) }
-
 // A certificate that's both due and below a reissued issuer counts as due.
 pub type Reason = due | issuer_reissued
 
+pub type Warning =
+  | late(expiry: Time)           // the old certificate expires before it's renewed
+  | cut_short(wanted: Lifetime)  // the issuer, or for a root the calendar, ends too soon
+  | due_again                    // the new certificate is due too, but can't be in the plan twice
+
 // The new window starts at the time of the renewal.
-pub data Renewal { id: CertificateId, reason: Reason, window: Window }
+pub data Renewal { id: CertificateId, reason: Reason, window: Window, warnings: List<Warning> }
 
 pub data Plan {
   renewals: List<Renewal>,  // in the order to carry them out
@@ -41,9 +44,8 @@ pub fn plan_with_policy<E>(
   for position in 0..inventory.size() {
     id = inventory.id_at(position)
     certificate = inventory.at(id)
-    is_due = due_time(certificate) <= period.end()
     is_triggered = certificate.issuer is some(issuer) and renewed.has(issuer)
-    if not is_due and not is_triggered { continue }
+    if not is_due(certificate, period) and not is_triggered { continue }
 
     // Nothing below a renewed certificate can go before it, so it goes when the first of them is
     // due. An issuer can't sign before its own window starts.
@@ -58,11 +60,30 @@ pub fn plan_with_policy<E>(
     window = window_within(limit, at, lifetime)
     outcome.reissue(id, window)
     renewed.add(id)
-    renewals.push(Renewal { id, reason: if is_due { :due } else { :issuer_reissued }, window })
+    renewals.push(Renewal {
+      id,
+      reason: if is_due(certificate, period) { :due } else { :issuer_reissued },
+      window,
+      warnings: warnings_for(certificate, window, lifetime, period),
+    })
   }
 
   sort_by_urgency(edit renewals, inventory)
   Plan { renewals, outcome }
+}
+
+fn warnings_for(
+  certificate: Certificate,
+  window: Window,
+  wanted: Lifetime,
+  period: Period,
+) -> List<Warning> {
+  var warnings = List<Warning>()
+  expiry = certificate.window.not_after
+  if window.not_before > expiry { warnings.push(:late(expiry)) }
+  if window.length() < wanted { warnings.push(:cut_short(wanted)) }
+  if is_due(Certificate { ..certificate, window }, period) { warnings.push(:due_again) }
+  warnings
 }
 
 // Orders renewals by time. Among those in the same second, what expires first goes first, after the
@@ -88,6 +109,10 @@ fn earliest_at_or_below(inventory: Inventory, time_of: fn(Certificate) -> Int) -
   }
 
   earliest
+}
+
+fn is_due(certificate: Certificate, period: Period) -> Bool {
+  due_time(certificate) <= Int(period.start) + Int(period.ahead)
 }
 
 // When a certificate's lead time begins. This isn't a Time, since it may be before the year 0.

@@ -23,13 +23,10 @@ fn Inventory.plan_from(self, start: Time, ahead: Seconds = 0) -> Plan {
 }
 
 fn Plan.summary(self) -> List<Text> {
-  @renewals.map(
-    Renewal {
-      id,
-      reason,
-      window,
-    } => "{@outcome.at(id).name} {reason.name} {Int(window.not_before)}..{Int(window.not_after)}"
-  )
+  @renewals.map(renewal => {
+    Window { not_before, not_after } = renewal.window
+    "{@outcome.at(renewal.id).name} {renewal.reason.name} {Int(not_before)}..{Int(not_after)}"
+  })
 }
 
 test "an empty inventory has an empty plan" {
@@ -157,4 +154,45 @@ test "a policy's failure reaches the caller" {
     if request.certificate.name == "east" { fail Retired { name: request.certificate.name } }
     100
   }) fails Retired { name: "east" }
+}
+
+fn Plan.only_warnings(self) -> List<Warning> {
+  [renewal] = @renewals else panic("the plan should have one renewal")
+  renewal.warnings
+}
+
+test "a renewal is late from the second after the expiry" {
+  var inventory = Inventory.new()
+  inventory.put("root", none, 55)
+  expect inventory.plan_from(55).only_warnings() == []
+  expect inventory.plan_from(56).only_warnings() == [:late(55)]
+}
+
+test "a renewal that has to wait for its issuer can be late" {
+  var inventory = Inventory.new()
+  inventory.put("next", none, 1000, from: 56)
+  inventory.put("api", "next", 55)
+  expect inventory.plan_from(50).only_warnings() == [:late(55)]
+}
+
+test "losing even a second to the issuer's end is a warning" {
+  var inventory = Inventory.new()
+  inventory.put("root", none, 149)
+  inventory.put("api", "root", 55)
+  expect inventory.plan_from(50).only_warnings() == []
+  expect inventory.plan_from(51).only_warnings() == [:cut_short(100)]
+}
+
+test "a certificate that would need a second renewal gets a warning in its place" {
+  var inventory = Inventory.new()
+  inventory.put("root", none, 55)
+  expect inventory.plan_from(50, ahead: 88).only_warnings() == []
+  expect inventory.plan_from(50, ahead: 89).only_warnings() == [:due_again]
+}
+
+test "a renewal that gains nothing says so" {
+  var inventory = Inventory.new()
+  inventory.put("root", none, 70)
+  inventory.put("api", "root", 70, lead_time: 30)
+  expect inventory.plan_from(50).only_warnings() == [:cut_short(100), :due_again]
 }

@@ -13,6 +13,8 @@ pub type Lifetime = Seconds where it > 0
 // When a certificate is valid. As in X.509, both ends are included.
 pub data Window { not_before: Time, not_after: Time } where not_before <= not_after
 
+pub fn Window.length(self) -> Lifetime { Lifetime(Int(@not_after) - Int(@not_before) + 1) }
+
 pub const all_time = Window { not_before: -62_167_219_200, not_after: 253_402_300_799 }
 
 pub Time is Shown, FromText {
