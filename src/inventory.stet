@@ -1,5 +1,6 @@
 // A team's certificates, and who issued each one.
 import idmap { Id, IdMap, NamedIdMap }
+import json { Json }
 import ./times { Lifetime, Seconds, Window }
 
 // A name is printed in plans, so it can't hold anything that could fake a line there.
@@ -7,7 +8,7 @@ pub type Name = Text
   where not it.is_empty() and not it.chars.any(c => c.is_unsafe_to_print()),
     "can't be empty or have control characters"
 
-pub data Kind {
+pub data Kind is Json {
   lead_time: Seconds,  // how long before it expires a certificate is due for renewal
   lifetime: Lifetime,  // how long a new one is meant to last
 }
