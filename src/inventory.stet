@@ -48,6 +48,8 @@ pub fn Inventory.has(self, id: CertificateId) -> Bool { @certificates.has(id) }
 
 pub fn Inventory.find(self, name: Str) -> CertificateId? { @certificates.find(name) }
 
+pub fn Inventory.get(self, id: CertificateId) -> read Certificate? { @certificates.get(id) }
+
 pub fn Inventory.at(self, id: CertificateId) -> read Certificate {
   require @has(id)
 

@@ -1,4 +1,6 @@
 // The command: reads an inventory, and prints its renewal plan.
+must be proved
+
 import cli
 import io
 import system

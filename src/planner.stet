@@ -1,5 +1,6 @@
 // Works out which certificates to renew, when, and for how long.
 import ./inventory { Certificate, CertificateId, Inventory }
+import ./rules
 import ./times { Lifetime, Seconds, Time, Window, all_time }
 
 // A plan begins at `start`, and covers what's due by then or within `ahead` after it.
@@ -26,6 +27,8 @@ pub data Request { certificate: Certificate, at: Time }
 
 // Plans renewals that last for their kind's lifetime.
 pub fn plan(inventory: Inventory, period: Period) -> Plan {
+  claim rules.all_hold(inventory, period, result)
+
   plan_with_policy(inventory, period, (request, _) => request.certificate.kind.lifetime)
 }
 
@@ -37,11 +40,23 @@ pub fn plan_with_policy<E>(
   period: Period,
   policy: readonly fn(Request, Inventory) -> Lifetime fails E,
 ) -> Plan {
+  claim if succeeds { rules.all_hold(inventory, period, result) }
+
   first_due = earliest_at_or_below(inventory, due_time)
-  var outcome = inventory, renewals = List<Renewal>(), renewed = Set<CertificateId>()
+  var draft = Plan { renewals: [], outcome: inventory }, renewed = Set<CertificateId>()
 
   // Each certificate is visited once, and after its issuer, so a cascade needs no search.
   for position in 0..inventory.size() {
+    invariant rules.outcome_is_exact(inventory, draft)
+    invariant rules.stays_within_issuers(draft) and rules.renews_nothing_twice(draft)
+    invariant every id: CertificateId { renewed.has(id) == rules.renews(draft, id) }
+    invariant every id: CertificateId {
+      if inventory.has(id) {
+        is_visited = inventory.position_of(id) < position
+        renewed.has(id) == (is_visited and rules.needs_renewal(inventory.at(id), period, draft))
+      }
+    }
+
     id = inventory.id_at(position)
     certificate = inventory.at(id)
     is_triggered = certificate.issuer is some(issuer) and renewed.has(issuer)
@@ -49,18 +64,18 @@ pub fn plan_with_policy<E>(
 
     // Nothing below a renewed certificate can go before it, so it goes when the first of them is
     // due. An issuer can't sign before its own window starts.
-    limit = issuer_window(outcome, certificate)
+    limit = issuer_window(draft.outcome, certificate)
     at = if is_triggered {
       limit.not_before
     } else {
       Time(max(first_due[position], Int(max(period.start, limit.not_before))))
     }
 
-    lifetime = policy(Request { certificate, at }, outcome)
+    lifetime = policy(Request { certificate, at }, draft.outcome)
     window = window_within(limit, at, lifetime)
-    outcome.reissue(id, window)
+    draft.outcome.reissue(id, window)
     renewed.add(id)
-    renewals.push(Renewal {
+    draft.renewals.push(Renewal {
       id,
       reason: if is_due(certificate, period) { :due } else { :issuer_reissued },
       window,
@@ -68,8 +83,8 @@ pub fn plan_with_policy<E>(
     })
   }
 
-  sort_by_urgency(edit renewals, inventory)
-  Plan { renewals, outcome }
+  sort_by_urgency(edit draft.renewals, inventory)
+  draft
 }
 
 fn warnings_for(
@@ -98,8 +113,31 @@ fn sort_by_urgency(edit renewals: List<Renewal>, inventory: Inventory) {
 
 // For each position, the earliest of the times of that certificate and all those below it.
 fn earliest_at_or_below(inventory: Inventory, time_of: fn(Certificate) -> Int) -> List<Int> {
+  claim result.size == inventory.size()
+  claim every id: CertificateId {
+    if inventory.has(id) {
+      result[inventory.position_of(id)] <= time_of(inventory.at(id))
+    }
+  }
+
+  claim every id: CertificateId {
+    if inventory.has(id) and inventory.at(id).issuer is some(issuer) {
+      result[inventory.position_of(issuer)] <= result[inventory.position_of(id)]
+    }
+  }
+
   var earliest = List.filled(inventory.size(), Int.max_value())
   for position in reverse 0..inventory.size() {
+    invariant earliest.size == inventory.size()
+    invariant every id: CertificateId {
+      if inventory.has(id) and inventory.position_of(id) >= position {
+        earliest[inventory.position_of(id)] <= time_of(inventory.at(id))
+          and if inventory.at(id).issuer is some(issuer) {
+            earliest[inventory.position_of(issuer)] <= earliest[inventory.position_of(id)]
+          }
+      }
+    }
+
     certificate = inventory.at(inventory.id_at(position))
     earliest[position] = min(earliest[position], time_of(certificate))
     if certificate.issuer is some(issuer) {
