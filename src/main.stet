@@ -42,9 +42,5 @@ fn main() -> u8 {
     return report_error(3, "the plan is incomplete: {e}")
   }
 
-  if plan.renewals.any(renewal => renewal.warnings.any(warning => warning is :late(_))) {
-    1
-  } else {
-    0
-  }
+  if plan.renewals.any(renewal => renewal.is_late()) { 1 } else { 0 }
 }

@@ -1,4 +1,6 @@
 // Works out which certificates to renew, when, and for how long.
+must only panic explicitly
+
 import ./inventory { Certificate, CertificateId, Inventory }
 import ./rules
 import ./times { Lifetime, Seconds, Time, Window, all_time }
@@ -16,6 +18,12 @@ pub type Warning =
 
 // The new window starts at the time of the renewal.
 pub data Renewal { id: CertificateId, reason: Reason, window: Window, warnings: List<Warning> }
+
+pub fn Renewal.is_late(self) -> Bool {
+  claim result == any warning in @warnings { warning is :late(_) }
+
+  @warnings.any(warning => warning is :late(_))
+}
 
 pub data Plan {
   renewals: List<Renewal>,  // in the order to carry them out
@@ -55,6 +63,15 @@ pub fn plan_with_policy<E>(
         is_visited = inventory.position_of(id) < position
         renewed.has(id) == (is_visited and rules.needs_renewal(inventory.at(id), period, draft))
       }
+    }
+
+    invariant rules.warns_of_lapses(inventory, draft)
+    invariant every renewal in draft.renewals {
+      done_at = renewal.window.not_before
+      done_at >= period.start
+        and if rules.issuers_have_started(inventory, period.start) {
+          Int(done_at) <= max(first_due[inventory.position_of(renewal.id)], Int(period.start))
+        }
     }
 
     id = inventory.id_at(position)
@@ -104,6 +121,8 @@ fn warnings_for(
 // Orders renewals by time. Among those in the same second, what expires first goes first, after the
 // issuers that it needs.
 fn sort_by_urgency(edit renewals: List<Renewal>, inventory: Inventory) {
+  proved require every renewal in renewals { inventory.has(renewal.id) }
+
   first_expiry = earliest_at_or_below(inventory, certificate => Int(certificate.window.not_after))
   renewals.sort_by(renewal => {
     position = inventory.position_of(renewal.id)
@@ -160,6 +179,8 @@ fn due_time(certificate: Certificate) -> Int {
 
 // The window that a certificate has to stay within. A root is only limited by the calendar.
 fn issuer_window(inventory: Inventory, certificate: Certificate) -> Window {
+  proved require if certificate.issuer is some(issuer) { inventory.has(issuer) }
+
   if certificate.issuer is some(issuer) { inventory.at(issuer).window } else { all_time }
 }
 

@@ -2,6 +2,7 @@
 // there can't change both.
 import ./inventory { Certificate, CertificateId, Inventory }
 import ./planner { Period, Plan }
+import ./times { Time }
 
 pub spec fn all_hold(inventory: Inventory, period: Period, plan: Plan) -> Bool {
   outcome_is_exact(inventory, plan)
@@ -9,6 +10,8 @@ pub spec fn all_hold(inventory: Inventory, period: Period, plan: Plan) -> Bool {
     and renews_what_it_should(inventory, period, plan)
     and renews_nothing_twice(plan)
     and is_in_order(inventory, plan)
+    and avoids_lapses(inventory, period, plan)
+    and warns_of_lapses(inventory, plan)
 }
 
 pub spec fn renews(plan: Plan, id: CertificateId) -> Bool {
@@ -71,5 +74,33 @@ spec fn is_in_order(inventory: Inventory, plan: Plan) -> Bool {
       earlier.window.not_before <= later.window.not_before
         and inventory.get(earlier.id)?.issuer != later.id
     }
+  }
+}
+
+pub spec fn issuers_have_started(inventory: Inventory, start: Time) -> Bool {
+  every id: CertificateId {
+    if inventory.get(id)?.issuer is some(issuer) { inventory.at(issuer).window.not_before <= start }
+  }
+}
+
+// No renewal is dated in the past. Unless an issuer isn't valid yet, none is put off either: it's
+// done at once, or with its whole lead time still left. So the plan doesn't let a valid certificate
+// expire.
+spec fn avoids_lapses(inventory: Inventory, period: Period, plan: Plan) -> Bool {
+  every renewal in plan.renewals {
+    at = renewal.window.not_before
+    at >= period.start
+      and if issuers_have_started(inventory, period.start) and at > period.start {
+        inventory.get(renewal.id) is some(certificate)
+          and Int(certificate.window.not_after) - Int(at) >= Int(certificate.kind.lead_time)
+      }
+  }
+}
+
+// A renewal is marked late exactly when it falls past the old certificate's expiry.
+pub spec fn warns_of_lapses(inventory: Inventory, plan: Plan) -> Bool {
+  every renewal in plan.renewals {
+    inventory.get(renewal.id) is some(certificate)
+      and renewal.is_late() == (renewal.window.not_before > certificate.window.not_after)
   }
 }
