@@ -20,3 +20,25 @@
 5. No certificate is in the plan twice.
 6. The plan never lets a certificate expire if it could have been renewed in time, and warns of every
    renewal that falls past an expiry.
+
+## Other rules
+- A window includes both of its ends, as in X.509. So a lifetime of 90 days from midnight ends at
+  23:59:59, and a renewal in the very second of `not_after` isn't late.
+- A date alone means midnight UTC at its start, even for `not_after`. A day is 24 hours, and a year
+  is 365 days. A fraction of a second is refused.
+- A certificate is due from the second at which it has exactly its lead time left. One that has
+  already expired is due too.
+- A whole cascade is dated in the same second as the renewal at its top. The plan allows no time for
+  a new issuer to be rolled out.
+- Within one second, what expires first goes first, after the issuers that it needs. Ties keep the
+  inventory's order.
+- A renewal waits until its issuer's validity starts, even if that makes it late or dates it past the
+  end of the period.
+- There are three warnings: a renewal is late, a lifetime was cut short, or the new certificate will
+  be due again within the period. That second renewal belongs to a later plan.
+- A root's validity can't go past the year 9999. It's cut short there, with a warning.
+- A certificate that already outlives its issuer is accepted, and isn't renewed just for that.
+- A certificate that names itself as its issuer is a root.
+- The whole inventory is refused for a repeated name, an unknown kind, issuer or field, a cycle of
+  issuers, a window that ends before it starts, a lifetime of 0, or a name that's empty or has control
+  characters. Names are compared exactly as they're written.
