@@ -65,8 +65,10 @@ in [src/rules.stet](src/rules.stet):
   issuer is in the plan. So a renewal reaches every descendant.
 - No certificate is in the plan twice.
 - The renewals are in order of time, and an issuer's comes before those of what it issued.
-- No renewal is dated before the start. If all issuers are already valid then, each renewal is either
-  at the start or has its whole lead time left, so no certificate expires waiting for its turn.
+- No renewal is dated before the start. Each has its whole lead time left, or else is at its first
+  chance: the start, or when the issuer that signs the top of its own cascade becomes valid.
+- If a certificate expires before its renewal, it would in any plan that kept the first two rules and
+  dated nothing before the start.
 - A renewal is marked late exactly when it falls past the old certificate's expiry.
 
 It's also proved that an inventory's issuer links never dangle or form a cycle, and that no index, sum

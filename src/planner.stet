@@ -66,12 +66,17 @@ pub fn plan_with_policy<E>(
     }
 
     invariant rules.warns_of_lapses(inventory, draft)
+    invariant every id: CertificateId {
+      if inventory.has(id) and inventory.position_of(id) < position {
+        renewed.has(id) == rules.is_in_a_cascade(inventory, period, id)
+      }
+    }
+
     invariant every renewal in draft.renewals {
       done_at = renewal.window.not_before
-      done_at >= period.start
-        and if rules.issuers_have_started(inventory, period.start) {
-          Int(done_at) <= max(first_due[inventory.position_of(renewal.id)], Int(period.start))
-        }
+      chance = rules.first_chance(inventory, period, renewal.id)
+      chance <= done_at
+        and Int(done_at) <= max(first_due[inventory.position_of(renewal.id)], Int(chance))
     }
 
     id = inventory.id_at(position)

@@ -78,6 +78,24 @@ test "a renewal waits for an issuer that isn't valid yet" {
   expect inventory.plan_from(50).summary() == ["old due 50..149", "api due 70..169"]
 }
 
+test "a cascade waits for the issuer that signs its top, and for no other" {
+  var inventory = Inventory.new()
+  inventory.put("next", none, 1000, from: 70)
+  inventory.put("east", "next", 55)
+  inventory.put("api", "east", 52)
+  inventory.put("west", "next", 900)
+  inventory.put("web", "west", 55)
+  expect inventory.plan_from(50).summary()
+    == ["web due 50..149", "east due 70..169", "api due 70..169"]
+}
+
+test "nothing waits for an issuer that isn't valid yet but is itself replaced" {
+  var inventory = Inventory.new()
+  inventory.put("next", none, 80, from: 70, lead_time: 30)
+  inventory.put("api", "next", 55)
+  expect inventory.plan_from(50).summary() == ["next due 50..149", "api due 50..149"]
+}
+
 test "the longest lead time and lifetime stay within the calendar" {
   var inventory = Inventory.new()
   first = all_time.not_before

@@ -44,10 +44,16 @@ pub spec fn stays_within_issuers(plan: Plan) -> Bool {
   }
 }
 
+pub spec fn is_due_at(certificate: Certificate, at: Int) -> Bool {
+  Int(certificate.window.not_after) - at <= Int(certificate.kind.lead_time)
+}
+
+pub spec fn is_due(certificate: Certificate, period: Period) -> Bool {
+  is_due_at(certificate, Int(period.start) + Int(period.ahead))
+}
+
 pub spec fn needs_renewal(certificate: Certificate, period: Period, plan: Plan) -> Bool {
-  time_left = Int(certificate.window.not_after) - (Int(period.start) + Int(period.ahead))
-  time_left <= Int(certificate.kind.lead_time)
-    or (certificate.issuer is some(issuer) and renews(plan, issuer))
+  is_due(certificate, period) or (certificate.issuer is some(issuer) and renews(plan, issuer))
 }
 
 // A certificate is renewed exactly when it expires within its lead time or its issuer is renewed.
@@ -77,20 +83,33 @@ spec fn is_in_order(inventory: Inventory, plan: Plan) -> Bool {
   }
 }
 
-pub spec fn issuers_have_started(inventory: Inventory, start: Time) -> Bool {
-  every id: CertificateId {
-    if inventory.get(id)?.issuer is some(issuer) { inventory.at(issuer).window.not_before <= start }
-  }
+// Whether this certificate or any above it is due.
+pub spec fn is_in_a_cascade(inventory: Inventory, period: Period, id: CertificateId) -> Bool {
+  decreases if inventory.has(id) { inventory.position_of(id) } else { 0 }
+
+  certificate = inventory.get(id) else return false
+  is_due(certificate, period)
+    or (certificate.issuer is some(issuer) and is_in_a_cascade(inventory, period, issuer))
 }
 
-// No renewal is dated in the past. Unless an issuer isn't valid yet, none is put off either: it's
-// done at once, or with its whole lead time still left. So the plan doesn't let a valid certificate
-// expire.
+// The first second at which a certificate can be renewed. That's the start of the period, unless
+// the issuer that has to sign the top of its own cascade isn't valid yet.
+pub spec fn first_chance(inventory: Inventory, period: Period, id: CertificateId) -> Time {
+  decreases if inventory.has(id) { inventory.position_of(id) } else { 0 }
+  claim result >= period.start
+
+  issuer = inventory.get(id)?.issuer else return period.start
+  if is_in_a_cascade(inventory, period, issuer) { return first_chance(inventory, period, issuer) }
+  max(period.start, inventory.at(issuer).window.not_before)
+}
+
+// No renewal is dated in the past, and none is put off: it's done at its first chance, or with its
+// whole lead time still left.
 spec fn avoids_lapses(inventory: Inventory, period: Period, plan: Plan) -> Bool {
   every renewal in plan.renewals {
     at = renewal.window.not_before
     at >= period.start
-      and if issuers_have_started(inventory, period.start) and at > period.start {
+      and if at != first_chance(inventory, period, renewal.id) {
         inventory.get(renewal.id) is some(certificate)
           and Int(certificate.window.not_after) - Int(at) >= Int(certificate.kind.lead_time)
       }
@@ -102,5 +121,55 @@ pub spec fn warns_of_lapses(inventory: Inventory, plan: Plan) -> Bool {
   every renewal in plan.renewals {
     inventory.get(renewal.id) is some(certificate)
       and renewal.is_late() == (renewal.window.not_before > certificate.window.not_after)
+  }
+}
+
+// The least that any plan has to do, however it's made: renew the right certificates, each within
+// its issuer's validity, and none in the past.
+spec fn is_allowed(inventory: Inventory, period: Period, plan: Plan) -> Bool {
+  outcome_is_exact(inventory, plan)
+    and stays_within_issuers(plan)
+    and renews_what_it_should(inventory, period, plan)
+    and every renewal in plan.renewals { renewal.window.not_before >= period.start }
+}
+
+// The harm that rule 6 is about. If a certificate expires before its renewal, then it does so in
+// every other plan too. This doesn't rely on `first_chance` being the right definition.
+pub proof fn no_other_plan_is_in_time(
+  inventory: Inventory,
+  period: Period,
+  plan: Plan,
+  other: Plan,
+  id: CertificateId,
+) {
+  require all_hold(inventory, period, plan) and is_allowed(inventory, period, other)
+  require inventory.has(id)
+  claim if lets_expire(inventory, plan, id) { lets_expire(inventory, other, id) }
+
+  is_never_before_first_chance(inventory, period, plan, id)
+  is_never_before_first_chance(inventory, period, other, id)
+}
+
+spec fn lets_expire(inventory: Inventory, plan: Plan, id: CertificateId) -> Bool {
+  inventory.get(id) is some(certificate) and any renewal in plan.renewals {
+    renewal.id == id and renewal.window.not_before > certificate.window.not_after
+  }
+}
+
+proof fn is_never_before_first_chance(
+  inventory: Inventory,
+  period: Period,
+  plan: Plan,
+  id: CertificateId,
+) {
+  require is_allowed(inventory, period, plan) and inventory.has(id)
+  decreases inventory.position_of(id)
+  claim renews(plan, id) == is_in_a_cascade(inventory, period, id)
+  claim if renews(plan, id) {
+    plan.outcome.at(id).window.not_before >= first_chance(inventory, period, id)
+  }
+
+  if inventory.at(id).issuer is some(issuer) {
+    is_never_before_first_chance(inventory, period, plan, issuer)
   }
 }
