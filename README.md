@@ -67,6 +67,8 @@ in [src/rules.stet](src/rules.stet):
 - The renewals are in order of time, and an issuer's comes before those of what it issued.
 - No renewal is dated before the start. Each has its whole lead time left, or else is at its first
   chance: the start, or when the issuer that signs the top of its own cascade becomes valid.
+- Nothing is renewed early. A cascade is done in one second, and not until some certificate in it is
+  due. With the rule above, that leaves each renewal just one possible date.
 - If a certificate expires before its renewal, it would in any plan that kept the first two rules and
   dated nothing before the start.
 - A renewal is marked late exactly when it falls past the old certificate's expiry.
@@ -75,7 +77,7 @@ It's also proved that an inventory's issuer links never dangle or form a cycle, 
 or lookup in the planner can fail. A policy of your own runs through the same code, but the proof only
 covers the policies that are in the program being proved.
 
-**Only tested:** the exact date and length of each renewal, its reason, the other two warnings and the
+**Only tested:** the exact length of each renewal, its reason, the other two warnings and the
 order within one second, all against a slow model; reading JSON and times; the printed text; and the
 exit codes. Chains of 100,000 certificates, both wide and deep, are planned in under a second. An id
 that you pass to `at` or `reissue` is checked at run time.

@@ -66,6 +66,7 @@ pub fn plan_with_policy<E>(
     }
 
     invariant rules.warns_of_lapses(inventory, draft)
+    invariant rules.renews_nothing_early(inventory, period, draft)
     invariant every id: CertificateId {
       if inventory.has(id) and inventory.position_of(id) < position {
         renewed.has(id) == rules.is_in_a_cascade(inventory, period, id)
@@ -150,6 +151,15 @@ fn earliest_at_or_below(inventory: Inventory, time_of: fn(Certificate) -> Int) -
     }
   }
 
+  claim every top: CertificateId {
+    if inventory.has(top) {
+      any id: CertificateId {
+        rules.is_at_or_below(inventory, id, top)
+          and time_of(inventory.at(id)) == result[inventory.position_of(top)]
+      }
+    }
+  }
+
   var earliest = List.filled(inventory.size(), Int.max_value())
   for position in reverse 0..inventory.size() {
     invariant earliest.size == inventory.size()
@@ -162,9 +172,29 @@ fn earliest_at_or_below(inventory: Inventory, time_of: fn(Certificate) -> Int) -
       }
     }
 
+    invariant every top: CertificateId {
+      if inventory.has(top) {
+        so_far = earliest[inventory.position_of(top)]
+        (inventory.position_of(top) < position and so_far == Int.max_value())
+          or any id: CertificateId {
+            rules.is_at_or_below(inventory, id, top) and time_of(inventory.at(id)) == so_far
+          }
+      }
+    }
+
     certificate = inventory.at(inventory.id_at(position))
     earliest[position] = min(earliest[position], time_of(certificate))
+    spec visited = inventory.id_at(position)
+    prove rules.is_at_or_below(inventory, visited, visited)
     if certificate.issuer is some(issuer) {
+      prove every id: CertificateId {
+        if rules.is_at_or_below(inventory, id, visited) {
+          rules.is_at_or_below(inventory, id, issuer)
+        }
+      } by {
+        rules.is_below_the_issuer_too(inventory, id, visited)
+      }
+
       above = inventory.position_of(issuer)
       earliest[above] = min(earliest[above], earliest[position])
     }

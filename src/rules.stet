@@ -11,6 +11,7 @@ pub spec fn all_hold(inventory: Inventory, period: Period, plan: Plan) -> Bool {
     and renews_nothing_twice(plan)
     and is_in_order(inventory, plan)
     and avoids_lapses(inventory, period, plan)
+    and renews_nothing_early(inventory, period, plan)
     and warns_of_lapses(inventory, plan)
 }
 
@@ -116,6 +117,34 @@ spec fn avoids_lapses(inventory: Inventory, period: Period, plan: Plan) -> Bool 
   }
 }
 
+pub spec fn is_at_or_below(inventory: Inventory, id: CertificateId, top: CertificateId) -> Bool {
+  decreases if inventory.has(id) { inventory.position_of(id) } else { 0 }
+  claim if result { inventory.has(id) }
+
+  certificate = inventory.get(id) else return false
+  id == top or (certificate.issuer is some(issuer) and is_at_or_below(inventory, issuer, top))
+}
+
+// A cascade is done in one second. It doesn't begin until some certificate in it is due.
+pub spec fn renews_nothing_early(inventory: Inventory, period: Period, plan: Plan) -> Bool {
+  every renewal in plan.renewals {
+    at = renewal.window.not_before
+    if inventory.get(renewal.id)?.issuer is some(issuer)
+        and is_in_a_cascade(inventory, period, issuer) {
+      plan.outcome.get(issuer)?.window.not_before == at
+    } else {
+      has_work_due(inventory, renewal.id, Int(at))
+    }
+  }
+}
+
+// Whether this certificate or any below it is due at that time.
+pub spec fn has_work_due(inventory: Inventory, top: CertificateId, at: Int) -> Bool {
+  any id: CertificateId {
+    is_at_or_below(inventory, id, top) and is_due_at(inventory.at(id), at)
+  }
+}
+
 // A renewal is marked late exactly when it falls past the old certificate's expiry.
 pub spec fn warns_of_lapses(inventory: Inventory, plan: Plan) -> Bool {
   every renewal in plan.renewals {
@@ -171,5 +200,15 @@ proof fn is_never_before_first_chance(
 
   if inventory.at(id).issuer is some(issuer) {
     is_never_before_first_chance(inventory, period, plan, issuer)
+  }
+}
+
+pub proof fn is_below_the_issuer_too(inventory: Inventory, id: CertificateId, top: CertificateId) {
+  require inventory.has(id) and is_at_or_below(inventory, id, top)
+  decreases inventory.position_of(id)
+  claim if inventory.get(top)?.issuer is some(issuer) { is_at_or_below(inventory, id, issuer) }
+
+  if id != top and inventory.at(id).issuer is some(issuer) {
+    is_below_the_issuer_too(inventory, issuer, top)
   }
 }
