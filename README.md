@@ -71,13 +71,16 @@ in [src/rules.stet](src/rules.stet):
   due. With the rule above, that leaves each renewal just one possible date.
 - If a certificate expires before its renewal, it would in any plan that kept the first two rules and
   dated nothing before the start.
-- A renewal is marked late exactly when it falls past the old certificate's expiry.
+- Each new certificate gets exactly its kind's lifetime, or with a policy, what the policy says. Or
+  else it's shorter and ends in the same second as its issuer, or for a root, as the year 9999.
+- A renewal has a warning exactly when it falls past the old certificate's expiry, is cut short, or
+  leaves the certificate due again. The warning has the right expiry or lifetime, and is given once.
+- A renewal's reason is `due` exactly when that certificate is due itself.
 
 It's also proved that an inventory's issuer links never dangle or form a cycle, and that no index, sum
 or lookup in the planner can fail. A policy of your own runs through the same code, but the proof only
 covers the policies that are in the program being proved.
 
-**Only tested:** the exact length of each renewal, its reason, the other two warnings and the
-order within one second, all against a slow model; reading JSON and times; the printed text; and the
-exit codes. Chains of 100,000 certificates, both wide and deep, are planned in under a second. An id
+**Only tested:** which chain goes first within one second, against a slow model; reading JSON and
+times; the printed text; and the exit codes. Chains of 100,000 certificates, both wide and deep, are planned in under a second. An id
 that you pass to `at` or `reissue` is checked at run time.

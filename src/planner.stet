@@ -36,6 +36,9 @@ pub data Request { certificate: Certificate, at: Time }
 // Plans renewals that last for their kind's lifetime.
 pub fn plan(inventory: Inventory, period: Period) -> Plan {
   claim rules.all_hold(inventory, period, result)
+  claim every renewal in result.renewals {
+    rules.gets_lifetime(renewal, inventory.at(renewal.id).kind.lifetime, result.outcome)
+  }
 
   plan_with_policy(inventory, period, (request, _) => request.certificate.kind.lifetime)
 }
@@ -49,6 +52,19 @@ pub fn plan_with_policy<E>(
   policy: readonly fn(Request, Inventory) -> Lifetime fails E,
 ) -> Plan {
   claim if succeeds { rules.all_hold(inventory, period, result) }
+
+  // Each lifetime is the policy's answer for that renewal, when it's shown the issuer's final
+  // window.
+  claim if succeeds {
+    every renewal in result.renewals {
+      request = Request { certificate: inventory.at(renewal.id), at: renewal.window.not_before }
+      any seen: Inventory {
+        rules.agrees_on_issuer(seen, result.outcome, request.certificate)
+          and policy(request, seen) returns wanted
+          and rules.gets_lifetime(renewal, wanted, result.outcome)
+      }
+    }
+  }
 
   first_due = earliest_at_or_below(inventory, due_time)
   var draft = Plan { renewals: [], outcome: inventory }, renewed = Set<CertificateId>()
@@ -66,6 +82,16 @@ pub fn plan_with_policy<E>(
     }
 
     invariant rules.warns_of_lapses(inventory, draft)
+    invariant rules.explains_itself(inventory, period, draft)
+    invariant every renewal in draft.renewals {
+      request = Request { certificate: inventory.at(renewal.id), at: renewal.window.not_before }
+      any seen: Inventory {
+        rules.agrees_on_issuer(seen, draft.outcome, request.certificate)
+          and policy(request, seen) returns wanted
+          and rules.gets_lifetime(renewal, wanted, draft.outcome)
+      }
+    }
+
     invariant rules.renews_nothing_early(inventory, period, draft)
     invariant every id: CertificateId {
       if inventory.has(id) and inventory.position_of(id) < position {

@@ -1,8 +1,10 @@
 // The rules that a plan is proved to keep. They share no helpers with the planner, so that a slip
 // there can't change both.
 import ./inventory { Certificate, CertificateId, Inventory }
-import ./planner { Period, Plan }
-import ./times { Time }
+import ./planner { Period, Plan, Renewal }
+import ./times { Lifetime, Time }
+
+const end_of_9999 = 253_402_300_799
 
 pub spec fn all_hold(inventory: Inventory, period: Period, plan: Plan) -> Bool {
   outcome_is_exact(inventory, plan)
@@ -13,6 +15,7 @@ pub spec fn all_hold(inventory: Inventory, period: Period, plan: Plan) -> Bool {
     and avoids_lapses(inventory, period, plan)
     and renews_nothing_early(inventory, period, plan)
     and warns_of_lapses(inventory, plan)
+    and explains_itself(inventory, period, plan)
 }
 
 pub spec fn renews(plan: Plan, id: CertificateId) -> Bool {
@@ -151,6 +154,53 @@ pub spec fn warns_of_lapses(inventory: Inventory, plan: Plan) -> Bool {
     inventory.get(renewal.id) is some(certificate)
       and renewal.is_late() == (renewal.window.not_before > certificate.window.not_after)
   }
+}
+
+// Each renewal has the right reason, gives the old expiry if it's late, and warns exactly when the
+// new certificate is due too. No warning is given twice.
+pub spec fn explains_itself(inventory: Inventory, period: Period, plan: Plan) -> Bool {
+  every renewal in plan.renewals {
+    inventory.get(renewal.id) is some(certificate) and is_explained(renewal, certificate, period)
+  }
+}
+
+pub spec fn is_explained(renewal: Renewal, certificate: Certificate, period: Period) -> Bool {
+  Renewal { reason, window, warnings, .. } = renewal
+  has_its_reason = (reason is :due) == is_due(certificate, period)
+  names_the_expiry = every warning in warnings {
+    if warning is :late(expiry) { expiry == certificate.window.not_after }
+  }
+
+  warns_if_due_again =
+    warnings.has(:due_again) == is_due(Certificate { ..certificate, window }, period)
+  repeats_nothing = every j in 0..warnings.size {
+    every i in 0..j { warnings[i] != warnings[j] }
+  }
+
+  has_its_reason and names_the_expiry and warns_if_due_again and repeats_nothing
+}
+
+// A new certificate lasts for exactly the lifetime that's wanted. Or else it's shorter, ends in the
+// same second as its issuer, and has a warning that says what was wanted.
+pub spec fn gets_lifetime(renewal: Renewal, wanted: Lifetime, outcome: Inventory) -> Bool {
+  Renewal { id, window, warnings, .. } = renewal
+  seconds = Int(window.not_after) + 1 - Int(window.not_before)
+  last_allowed = if outcome.get(id)?.issuer is some(issuer) {
+    Int(outcome.at(issuer).window.not_after)
+  } else {
+    end_of_9999
+  }
+
+  is_short = seconds < Int(wanted) and Int(window.not_after) == last_allowed
+  (seconds == Int(wanted) or is_short)
+    and warnings.has(:cut_short(wanted)) == is_short
+    and every warning in warnings {
+      if warning is :cut_short(said) { said == wanted }
+    }
+}
+
+pub spec fn agrees_on_issuer(a: Inventory, b: Inventory, certificate: Certificate) -> Bool {
+  if certificate.issuer is some(issuer) { a.get(issuer) == b.get(issuer) }
 }
 
 // The least that any plan has to do, however it's made: renew the right certificates, each within
