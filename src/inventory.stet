@@ -40,6 +40,15 @@ pub type Inventory { certificates: NamedIdMap<Text, Certificate> }
     }
   }
 
+  // Each certificate is found by its own name, and by no other.
+  claim every id: CertificateId {
+    if @certificates.has(id) { @certificates.find(@certificates.at(id).name) == id }
+  }
+
+  claim every name: Text {
+    if @certificates.find(name) is some(id) { @certificates.at(id).name == name }
+  }
+
 pub fn Inventory.new() -> Inventory { Inventory { certificates: NamedIdMap.new() } }
 
 pub fn Inventory.size(self) -> Size { @certificates.by_id.size() }
@@ -74,7 +83,15 @@ pub fn Inventory.ids(self) -> List<CertificateId> { @certificates.by_id.ids() }
 // Adds a certificate, whose issuer has to be here already. It may outlive that issuer, as real ones
 // sometimes do.
 pub fn Inventory.add(edit self, certificate: Certificate) -> CertificateId {
+  claim succeeds
+    == ((old self).find(certificate.name) is none
+      and if certificate.issuer is some(issuer) { (old self).has(issuer) })
   claim if succeeds { @has(result) and @at(result) == certificate }
+  claim if succeeds {
+    not (old self).has(result)
+      and every other: CertificateId { other == result or @get(other) == (old self).get(other) }
+  }
+
   claim if fails { identical(self, old self) }
 
   if certificate.issuer is some(issuer) and not @has(issuer) {
