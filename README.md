@@ -77,10 +77,13 @@ in [src/rules.stet](src/rules.stet):
   leaves the certificate due again. The warning has the right expiry or lifetime, and is given once.
 - A renewal's reason is `due` exactly when that certificate is due itself.
 
+Once the JSON has been decoded, each of its entries arrives in the inventory with its own name, kind,
+window and issuer, and nothing else does.
+
 It's also proved that an inventory's issuer links never dangle or form a cycle, and that no index, sum
 or lookup in the planner can fail. A policy of your own runs through the same code, but the proof only
 covers the policies that are in the program being proved.
 
-**Only tested:** which chain goes first within one second, against a slow model; reading JSON and
+**Only tested:** which chain goes first within one second, against a slow model; decoding JSON and
 times; the printed text; and the exit codes. Chains of 100,000 certificates, both wide and deep, are planned in under a second. An id
 that you pass to `at` or `reissue` is checked at run time.

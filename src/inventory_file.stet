@@ -20,11 +20,65 @@ pub EntryError is Shown {
   }
 }
 
+// The inventory has each entry of the file, with its own kind, window and issuer, and nothing else.
+pub spec fn is_copied(file: File, inventory: Inventory) -> Bool {
+  has_every_entry = every entry in file.certificates { has_entry(inventory, entry, file.kinds) }
+  has_nothing_else = every id: CertificateId {
+    if inventory.has(id) {
+      any entry in file.certificates { entry.name == inventory.at(id).name }
+    }
+  }
+
+  has_every_entry and has_nothing_else and has_unique_names(file.certificates)
+}
+
+spec fn has_entry(inventory: Inventory, entry: Entry, kinds: Map<Text, Kind>) -> Bool {
+  id = inventory.find(entry.name) else return false
+  Certificate { name, kind, issuer, window } = inventory.at(id)
+  has_its_issuer = if entry.issuer is some(named) and named != entry.name {
+    issuer is some(above) and inventory.at(above).name == named
+  } else {
+    issuer is none
+  }
+
+  name == entry.name
+    and kinds.get(entry.kind) == kind
+    and window.not_before == entry.not_before
+    and window.not_after == entry.not_after
+    and has_its_issuer
+}
+
+spec fn has_unique_names(entries: [Entry]) -> Bool {
+  every j in 0..entries.size {
+    every i in 0..j { entries[i].name != entries[j].name }
+  }
+}
+
 pub fn parse(source: [u8]) -> Inventory {
+  claim if succeeds {
+    json.decode_strict<File>(source) returns file and is_copied(file, result)
+  }
+
   // Unknown fields are refused, since a misspelled "issuer" would turn a leaf into a root.
-  file = json.decode_strict<File>(source)
+  inventory_of(json.decode_strict<File>(source))
+}
+
+fn inventory_of(file: File) -> Inventory {
+  claim if succeeds { is_copied(file, result) }
+
   var inventory = Inventory.new()
-  for index in issuers_first(file.certificates) {
+  order = issuers_first(file.certificates)
+  for done, index in order {
+    invariant every earlier in order[..done] {
+      has_entry(inventory, file.certificates[earlier], file.kinds)
+    }
+
+    invariant every id: CertificateId {
+      if inventory.has(id) {
+        any earlier in order[..done] { file.certificates[earlier].name == inventory.at(id).name }
+      }
+    }
+
     entry = file.certificates[index]
     Entry { name, not_before, not_after, .. } = entry
     kind = file.kinds.get(entry.kind) else fail EntryError.unknown_kind(name)
@@ -44,16 +98,30 @@ fn Entry.issuer_name(self) -> Str? {
 
 // Returns the index of every entry, in the file's order except that each follows its issuer.
 fn issuers_first(entries: [Entry]) -> List<Int> {
+  claim if succeeds { has_unique_names(entries) }
+  claim if succeeds {
+    every index: Int { result.has(index) == (0 <= index < entries.size) }
+  }
+
   var indexes = Map<Text, Int>()
   for index, entry in entries {
+    invariant every i in 0..index { indexes.get(entries[i].name) == i }
+    invariant every name, i in indexes { 0 <= i < index and entries[i].name == name }
+
     if indexes.has(entry.name) { fail InventoryError.duplicate_name(entry.name) }
     indexes[entry.name] = index
   }
 
   var order = Set<Int>()
   for first in 0..entries.size {
+    invariant every i in 0..first { order.has(i) }
+    invariant every i in order { 0 <= i < entries.size }
+
     var chain = Set<Int>(), index = first
     while not order.has(index) {
+      invariant 0 <= index < entries.size and (index == first or chain.has(first))
+      invariant every i in chain { 0 <= i < entries.size }
+
       entry = entries[index]
       if chain.has(index) { fail EntryError.cycle(entry.name) }
       chain.add(index)
