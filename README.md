@@ -78,7 +78,8 @@ in [src/rules.stet](src/rules.stet):
 - A renewal's reason is `due` exactly when that certificate is due itself.
 
 Once the JSON has been decoded, each of its entries arrives in the inventory with its own name, kind,
-window and issuer, and nothing else does.
+window and issuer, and nothing else does. That step always ends, can't panic, and refuses a file only
+if it repeats a name or no inventory could hold its entries.
 
 It's also proved that an inventory's issuer links never dangle or form a cycle, and that no index, sum
 or lookup in the planner can fail. A policy of your own runs through the same code, but the proof only

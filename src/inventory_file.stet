@@ -59,12 +59,25 @@ pub fn parse(source: [u8]) -> Inventory {
     json.decode_strict<File>(source) returns file and is_copied(file, result)
   }
 
+  // A file that decodes is refused only if it repeats a name, or no inventory could hold it.
+  claim if json.decode_strict<File>(source) returns file {
+    every possible: Inventory {
+      if is_copied(file, possible) { succeeds }
+    }
+  }
+
   // Unknown fields are refused, since a misspelled "issuer" would turn a leaf into a root.
   inventory_of(json.decode_strict<File>(source))
 }
 
 fn inventory_of(file: File) -> Inventory {
   claim if succeeds { is_copied(file, result) }
+  claim every possible: Inventory {
+    if is_copied(file, possible) { succeeds }
+  }
+
+  claim never panics
+  claim terminates
 
   var inventory = Inventory.new()
   order = issuers_first(file.certificates)
@@ -103,6 +116,11 @@ fn issuers_first(entries: [Entry]) -> List<Int> {
     every index: Int { result.has(index) == (0 <= index < entries.size) }
   }
 
+  claim if succeeds { has_no_repeats(result) and follows_issuers(entries, result) }
+  claim every possible: Inventory {
+    if has_unique_names(entries) and has_links(possible, entries) { succeeds }
+  }
+
   var indexes = Map<Text, Int>()
   for index, entry in entries {
     invariant every i in 0..index { indexes.get(entries[i].name) == i }
@@ -116,21 +134,78 @@ fn issuers_first(entries: [Entry]) -> List<Int> {
   for first in 0..entries.size {
     invariant every i in 0..first { order.has(i) }
     invariant every i in order { 0 <= i < entries.size }
+    invariant follows_issuers(entries, order.keys())
 
     var chain = Set<Int>(), index = first
     while not order.has(index) {
       invariant 0 <= index < entries.size and (index == first or chain.has(first))
-      invariant every i in chain { 0 <= i < entries.size }
+      invariant every i in chain { 0 <= i < entries.size and not order.has(i) }
+      invariant every k in 0..chain.size {
+        above = chain.keys().get(k + 1) else index
+        entries[chain.keys()[k]].issuer == entries[above].name
+      }
+
+      invariant every possible: Inventory {
+        if has_links(possible, entries) {
+          every i in chain {
+            place_of(possible, entries[index]) < place_of(possible, entries[i])
+          }
+        }
+      }
+
+      decreases entries.size - chain.size
 
       entry = entries[index]
       if chain.has(index) { fail EntryError.cycle(entry.name) }
       chain.add(index)
+      proof pigeonhole_in_range(chain.keys(), i => i, 0, entries.size)
       issuer = entry.issuer_name() else break
       index = indexes.get(issuer) else fail InventoryError.unknown_issuer(entry.name)
     }
 
-    order.extend(chain.keys().reversed())
+    // The chain goes in from its top. It's a loop because a proof can't see the order of `extend`.
+    spec placed = order
+    path = chain.keys()
+    for step in reverse 0..path.size {
+      invariant every i in order { 0 <= i < entries.size }
+      invariant every i in 0..first { order.has(i) }
+      invariant every k in step..path.size { order.has(path[k]) }
+      invariant every i in placed { order.has(i) }
+      invariant follows_issuers(entries, order.keys())
+
+      order.add(path[step])
+    }
   }
 
   order.keys()
+}
+
+spec fn has_no_repeats(order: [Int]) -> Bool {
+  every j in 0..order.size {
+    every i in 0..j { order[i] != order[j] }
+  }
+}
+
+// Each entry in this order is a root, or comes after its issuer.
+spec fn follows_issuers(entries: [Entry], order: [Int]) -> Bool {
+  every j, index in order {
+    if entries.get(index) is some(entry) and entry.issuer is some(named) and named != entry.name {
+      any i in 0..j { entries.get(order[i])?.name == named }
+    }
+  }
+}
+
+spec fn place_of(inventory: Inventory, entry: Entry) -> Int {
+  if inventory.find(entry.name) is some(id) { inventory.position_of(id) } else { 0 }
+}
+
+// Each issuer is among the entries, and comes first in this inventory.
+spec fn has_links(inventory: Inventory, entries: [Entry]) -> Bool {
+  every entry in entries {
+    if entry.issuer is some(named) and named != entry.name {
+      any above in entries {
+        above.name == named and place_of(inventory, above) < place_of(inventory, entry)
+      }
+    }
+  }
 }
