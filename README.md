@@ -81,10 +81,14 @@ Once the JSON has been decoded, each of its entries arrives in the inventory wit
 window and issuer, and nothing else does. That step always ends, can't panic, and refuses a file only
 if it repeats a name or no inventory could hold its entries.
 
+The report has one row for each renewal, in the plan's order, with its own date, name, issuer, end and
+reason. Each warning gets one line below. The proof stops where those rows are handed to
+`unicode.format_table` to be lined up.
+
 It's also proved that an inventory's issuer links never dangle or form a cycle, and that no index, sum
 or lookup in the planner can fail. A policy of your own runs through the same code, but the proof only
 covers the policies that are in the program being proved.
 
 **Only tested:** which chain goes first within one second, against a slow model; decoding JSON and
-times; the printed text; and the exit codes. Chains of 100,000 certificates, both wide and deep, are planned in under a second. An id
+times; lining up the table, and the wording of warnings; and the exit codes. Chains of 100,000 certificates, both wide and deep, are planned in under a second. An id
 that you pass to `at` or `reissue` is checked at run time.
