@@ -85,6 +85,9 @@ The report has one row for each renewal, in the plan's order, with its own date,
 reason. Each warning gets one line below. The proof stops where those rows are handed to
 `unicode.format_table` to be lined up.
 
+The command plans the inventory that it read, for the period that it was given. Unless the output is
+lost, it prints that plan's report and nothing else, and exits with 1 exactly when a renewal is late.
+
 It's also proved that an inventory's issuer links never dangle or form a cycle, and that no index, sum
 or lookup in the planner can fail. A policy of your own runs through the same code, but the proof only
 covers the policies that are in the program being proved.

@@ -30,6 +30,39 @@ fn report_error(exit_code: u8, message: Str) -> u8 {
 }
 
 fn main() -> u8 {
+  // The plan is for the inventory that was read, and the period that was asked for.
+  claim before planner.plan(_, period) {
+    last cli.read<Options>(_, _, _, _, _) returned options
+      and period.ahead == options.ahead
+      and if options.from is some(from) {
+        period.start == from
+      } else {
+        last now returned at and period.start == at
+      }
+  }
+
+  claim before planner.plan(inventory, _) {
+    last inventory_file.parse returned parsed and identical(inventory, parsed)
+  }
+
+  claim before inventory_file.parse(source) {
+    last io.Reader.read_all returned contents and source == contents
+  }
+
+  // An inventory that's accepted is planned once, and any other ends the run with 2.
+  claim if inventory_file.parse returned _ { planner.plan.calls.size == 1 }
+  claim if inventory_file.parse failed _ { result == 2 and planner.plan never called }
+
+  // Unless the output is lost, it's that plan's report and nothing else, and the exit code says
+  // whether a renewal is late.
+  claim if io.with_stdout failed _ { result == 3 }
+  claim if planner.plan called and io.with_stdout never failed {
+    any planner.plan returned plan {
+      io.printed() == report.text(plan).bytes
+        and result == if plan.renewals.any(renewal => renewal.is_late()) { 1 } else { 0 }
+    }
+  }
+
   options = cli.read<Options>("cascade") catch e { return cli.report(e) }
   inventory = inventory_file.parse(
     io.reader_or_stdin(options.inventory.path()).read_all()
