@@ -29,9 +29,15 @@ pub Time is Shown, FromText {
     timestamp = time.Timestamp.parse(text) catch _ { return none }
 
     // A fraction is refused, since rounding it either way would move an end of validity.
-    (seconds, 0) = timestamp.to_parts() else return none
-    Time.of(seconds)
+    if has_fraction(text) { return none }
+    Time.of(timestamp.to_parts().0)
   }
+}
+
+// This looks at the text, since the parser drops every digit after the ninth.
+fn has_fraction(timestamp: Str) -> Bool {
+  (_, some(rest)) = timestamp.cut('.') else return false
+  rest.get(rest.skip(0, "0")) is some(byte) and byte.is_digit()
 }
 
 const units: [(Str, Int); 4] = [("d", 86_400), ("h", 3600), ("m", 60), ("s", 1)]
@@ -52,6 +58,13 @@ pub Seconds is Shown, FromText {
   fn read(text: Str) -> Seconds? {
     duration = try time.parse_duration(text)
     if Duration.from_seconds(duration.seconds()) != duration { return none }
+
+    // The parser rounds down to a microsecond, so stray nanoseconds only show once it's negated.
+    unsigned = text.trim_chars(ascii_set("+-")).replace(" ", "")
+    if time.parse_duration("-{unsigned}") is some(negated) and negated + duration != 0s {
+      return none
+    }
+
     Seconds.of(duration.seconds())
   }
 }

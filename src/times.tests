@@ -22,6 +22,13 @@ test "what isn't a length of time in whole seconds is refused" {
   expect Seconds.read(each("", "30", "-1s", "1.5s", "10ms", "20000y")) is none
 }
 
+test "a fraction is refused even if it's too fine for the parsers to keep" {
+  expect Time.read("2027-01-07T00:00:00.0000000001Z") is none
+  expect Seconds.read(each("1s1ns", "1s 1ns", "500ns", "+1.0000001s", "PT1.0000001S")) is none
+  expect Time.read("1970-01-01T02:00:01.0000000000+02:00") == Time(1)
+  expect Seconds.read(each("1.5m", "+90s", "1min 30s", "90000ms", "PT1M30S")) == Seconds(90)
+}
+
 test "what's printed reads back" (at: Time, length: Seconds) {
   expect Time.read("{at}") == at
   expect Seconds.read("{length}") == length
