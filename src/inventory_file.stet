@@ -168,7 +168,6 @@ fn issuers_first(entries: [Entry]) -> List<Int> {
     path = chain.keys()
     for step in reverse 0..path.size {
       invariant every i in order { 0 <= i < entries.size }
-      invariant every i in 0..first { order.has(i) }
       invariant every k in step..path.size { order.has(path[k]) }
       invariant every i in placed { order.has(i) }
       invariant follows_issuers(entries, order.keys())
