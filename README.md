@@ -57,8 +57,8 @@ has no `issuer`. Times are dates or RFC 3339 timestamps, in whole seconds.
 
 ## What's proved
 
-For every inventory and period, the plan that `plan` returns keeps these rules, which are written out
-in [src/rules.stet](src/rules.stet):
+**The plan.** For every inventory and period, the plan that `plan` returns keeps these rules, which
+are written out in [src/rules.stet](src/rules.stet):
 
 - Each new certificate's validity lies inside its issuer's: the new one if the issuer is renewed too.
 - A certificate is in the plan exactly when it comes within its lead time during the period, or its
@@ -68,30 +68,42 @@ in [src/rules.stet](src/rules.stet):
 - No renewal is dated before the start. Each has its whole lead time left, or else is at its first
   chance: the start, or when the issuer that signs the top of its own cascade becomes valid.
 - Nothing is renewed early. A cascade is done in one second, and not until some certificate in it is
-  due. With the rule above, that leaves each renewal just one possible date.
+  due.
 - If a certificate expires before its renewal, it would in any plan that kept the first two rules and
   dated nothing before the start.
-- Each new certificate gets exactly its kind's lifetime, or with a policy, what the policy says. Or
-  else it's shorter and ends in the same second as its issuer, or for a root, as the year 9999.
+- Each new certificate gets exactly its kind's lifetime. Or else it's shorter, and ends in the same
+  second as its issuer, or for a root, as the year 9999.
 - A renewal has a warning exactly when it falls past the old certificate's expiry, is cut short, or
   leaves the certificate due again. The warning has the right expiry or lifetime, and is given once.
 - A renewal's reason is `due` exactly when that certificate is due itself.
 
-Once the JSON has been decoded, each of its entries arrives in the inventory with its own name, kind,
+No index, sum or lookup in the planner can fail. `plan_with_policy` keeps the same rules, with the
+lifetime that the policy chooses when it's shown the issuer's new window. But that proof only covers
+the policies that are in the program being proved.
+
+**The inventory.** Its issuer links never dangle or form a cycle, and each name finds its own
+certificate. Once the JSON has been decoded, each of its entries arrives with its own name, kind,
 window and issuer, and nothing else does. That step always ends, can't panic, and refuses a file only
-if it repeats a name or no inventory could hold its entries.
+if it repeats a name or no inventory could hold its entries. The proof starts from the decoded
+entries, and not from the file's text.
 
-The report has one row for each renewal, in the plan's order, with its own date, name, issuer, end and
-reason. Each warning gets one line below. The proof stops where those rows are handed to
-`unicode.format_table` to be lined up.
+**The report.** It has one row for each renewal, in the plan's order, with that renewal's date, name,
+issuer, end and reason. Each warning follows, once and in order. The proof stops where the rows are
+handed to `unicode.format_table` to be lined up.
 
-The command plans the inventory that it read, for the period that it was given. Unless the output is
-lost, it prints that plan's report and nothing else, and exits with 1 exactly when a renewal is late.
+**The command.** It plans the inventory that it read, for the period in its options. Unless the
+output is lost, it then prints that plan's report and nothing else, and exits with 1 if a renewal is
+late, or else 0. An inventory that's refused gives 2, and lost output gives 3.
 
-It's also proved that an inventory's issuer links never dangle or form a cycle, and that no index, sum
-or lookup in the planner can fail. A policy of your own runs through the same code, but the proof only
-covers the policies that are in the program being proved.
+The proofs rely on Stet's libraries, and on `Inventory`'s one-line accessors, such as `at` and `find`,
+which both the code and the claims use.
 
-**Only tested:** which chain goes first within one second, against a slow model; decoding JSON and
-times; lining up the table, and the wording of warnings; and the exit codes. Chains of 100,000 certificates, both wide and deep, are planned in under a second. An id
-that you pass to `at` or `reissue` is checked at run time.
+**Only tested:**
+- Which chain goes first within one second, against a slow model that checks the whole plan.
+- Opening the file, and decoding JSON and the options, with their exit code.
+- Reading and writing times and lengths. In a length, a part finer than a nanosecond goes unnoticed.
+- Lining up the table, and the wording of warnings and errors.
+- Speed: 100,000 certificates, both wide and deep, are planned in under a second.
+
+**Checked at run time:** an id that you pass to `at` or `reissue`, the ids in a `Plan` that you build
+yourself for `report.text`, and the limits on each name, time, length and window that you make.
