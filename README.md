@@ -93,14 +93,14 @@ handed to `unicode.format_table` to be lined up.
 
 **The command.** It plans the inventory that it read, for the period in its options. Unless the
 output is lost, it then prints that plan's report and nothing else, and exits with 1 if a renewal is
-late, or else 0. An inventory that's refused gives 2, and lost output gives 3.
+late, or else 0. An inventory that's unreadable or refused gives 2, and lost output gives 3.
 
 The proofs rely on Stet's libraries, and on `Inventory`'s one-line accessors, such as `at` and `find`,
 which both the code and the claims use.
 
 **Only tested:**
 - Which chain goes first within one second, against a slow model that checks the whole plan.
-- Opening the file, and decoding JSON and the options, with their exit code.
+- Opening the right file, decoding JSON and the options, and the exit code for bad options.
 - Reading and writing times and lengths. In a length, a part finer than a nanosecond goes unnoticed.
 - Lining up the table, and the wording of warnings and errors.
 - Speed: 100,000 certificates, both wide and deep, are planned in under a second.

@@ -49,6 +49,11 @@ fn main() -> u8 {
     last io.Reader.read_all returned contents and source == contents
   }
 
+  // The input is parsed, unless the options are bad or it can't be read.
+  claim cli.read<Options> failed _
+    or inventory_file.parse called
+    or (result == 2 and (io.reader_or_stdin failed _ or io.Reader.read_all failed _))
+
   // An inventory that's accepted is planned once, and any other ends the run with 2.
   claim if inventory_file.parse returned _ { planner.plan.calls.size == 1 }
   claim if inventory_file.parse failed _ { result == 2 and planner.plan never called }
