@@ -1,9 +1,9 @@
 // Uses the library with a policy of its own: what `east` signs lasts for at most 30 days.
-import /src/inventory { Inventory }
-import /src/inventory_file
-import /src/planner { Period, Request }
-import /src/report
-import /src/times { Lifetime, Time }
+import cascade { Period, Request }
+import cascade/inventory { Inventory }
+import cascade/inventory_file
+import cascade/report
+import cascade/times { Lifetime, Time }
 
 const source: [u8] = embed "inventory.json"
 const thirty_days: Lifetime = 2_592_000
@@ -16,7 +16,7 @@ fn short_under_east(request: Request, inventory: Inventory) -> Lifetime {
 
 fn demo() -> Text {
   start = Time.read("2027-01-01") else panic("that's a date")
-  plan = planner.plan_with_policy(inventory_file.parse(source), Period { start }, short_under_east)
+  plan = cascade.plan_with_policy(inventory_file.parse(source), Period { start }, short_under_east)
   report.text(plan)
 }
 

@@ -4,10 +4,10 @@ must be proved
 import cli
 import io
 import system
-import ./inventory_file
-import ./planner { Period }
-import ./report
-import ./times { Seconds, Time }
+import cascade { Period }
+import cascade/inventory_file
+import cascade/report
+import cascade/times { Seconds, Time }
 
 // Prints a dated plan for renewing the certificates in a JSON inventory. Exits with 1 if a renewal
 // falls past an expiry.
@@ -31,7 +31,7 @@ fn report_error(exit_code: u8, message: Str) -> u8 {
 
 fn main() -> u8 {
   // The plan is for the inventory that was read, and the period that was asked for.
-  claim before planner.plan(_, period) {
+  claim before cascade.plan(_, period) {
     last cli.read<Options>(_, _, _, _, _) returned options
       and period.ahead == options.ahead
       and if options.from is some(from) {
@@ -41,7 +41,7 @@ fn main() -> u8 {
       }
   }
 
-  claim before planner.plan(inventory, _) {
+  claim before cascade.plan(inventory, _) {
     last inventory_file.parse returned parsed and identical(inventory, parsed)
   }
 
@@ -55,14 +55,14 @@ fn main() -> u8 {
     or (result == 2 and (io.reader_or_stdin failed _ or io.Reader.read_all failed _))
 
   // An inventory that's accepted is planned once, and any other ends the run with 2.
-  claim if inventory_file.parse returned _ { planner.plan.calls.size == 1 }
-  claim if inventory_file.parse failed _ { result == 2 and planner.plan never called }
+  claim if inventory_file.parse returned _ { cascade.plan.calls.size == 1 }
+  claim if inventory_file.parse failed _ { result == 2 and cascade.plan never called }
 
   // Unless the output is lost, it's that plan's report and nothing else, and the exit code says
   // whether a renewal is late.
   claim if io.with_stdout failed _ { result == 3 }
-  claim if planner.plan called and io.with_stdout never failed {
-    any planner.plan returned plan {
+  claim if cascade.plan called and io.with_stdout never failed {
+    any cascade.plan returned plan {
       io.printed() == report.text(plan).bytes
         and result == if plan.renewals.any(renewal => renewal.is_late()) { 1 } else { 0 }
     }
@@ -75,7 +75,7 @@ fn main() -> u8 {
     return report_error(2, "{e}")
   }
 
-  plan = planner.plan(inventory, Period { start: options.from else now(), ahead: options.ahead })
+  plan = cascade.plan(inventory, Period { start: options.from else now(), ahead: options.ahead })
   io.with_stdout(add => add(report.text(plan))) catch e {
     return report_error(3, "the plan is incomplete: {e}")
   }
