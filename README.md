@@ -6,7 +6,7 @@ its issuer. It only plans: it doesn't read or sign real certificates.
 
 ## The command
 
-    stet build -o tmp/cascade
+    stet build src/cascade/main.stet -o tmp/cascade
     tmp/cascade examples/inventory.json --from 2027-01-07 --ahead 30d
 
 prints
@@ -45,20 +45,24 @@ has no `issuer`. Times are dates or RFC 3339 timestamps, in whole seconds.
 
 ## The library
 
-[examples/policy.stet](examples/policy.stet) is a whole program to start from.
+In your own project, run `stet add DIR team/cascade`, where DIR is this folder and `team` is any scope
+that you like. [examples/policy.stet](examples/policy.stet) is a whole program to start from. Put your
+scope in front of its imports, as in `import team/cascade/inventory`.
 
-| In src/ | Has |
+| Module | Has |
 |-|-|
-| inventory.stet | `Inventory.new`, `add`, `find`, `at` and `reissue`. Ids and issuer links stay valid when a certificate is reissued |
-| inventory_file.stet | `parse`, which reads the JSON above |
-| planner.stet | `plan(inventory, period)`, which returns the renewals in order, each with its warnings, and the inventory as it'll be afterward |
+| cascade/inventory | `Inventory.new`, `add`, `find`, `at` and `reissue`. Ids and issuer links stay valid when a certificate is reissued |
+| cascade/inventory_file | `parse`, which reads the JSON above |
+| cascade | `plan(inventory, period)`, which returns the renewals in order, each with its warnings, and the inventory as it'll be afterward |
 | | `plan_with_policy(inventory, period, policy)`, where your function chooses each lifetime. It can look up issuers, but can't change anything |
-| report.stet | `text(plan)`, which is what the command prints |
+| cascade/report | `text(plan)`, which is what the command prints |
+| cascade/times | `Time`, `Seconds`, `Lifetime` and `Window`, all in whole seconds |
+| cascade/rules | `all_hold`, the rules below, for your own claims |
 
 ## What's proved
 
 **The plan.** For every inventory and period, the plan that `plan` returns keeps these rules, which
-are written out in [src/rules.stet](src/rules.stet):
+are written out in [rules.stet](rules.stet):
 
 - Each new certificate's validity lies inside its issuer's: the new one if the issuer is renewed too.
 - A certificate is in the plan exactly when it comes within its lead time during the period, or its
@@ -77,9 +81,10 @@ are written out in [src/rules.stet](src/rules.stet):
   leaves the certificate due again. The warning has the right expiry or lifetime, and is given once.
 - A renewal's reason is `due` exactly when that certificate is due itself.
 
-No index, sum or lookup in the planner can fail. `plan_with_policy` keeps the same rules, with the
-lifetime that the policy chooses when it's shown the issuer's new window. But that proof only covers
-the policies that are in the program being proved.
+`plan` can't panic. `plan_with_policy` keeps the same rules, with the lifetime that the policy chooses
+when it's shown the issuer's new window. But that proof only covers the policies in this project. To
+prove the rules for yours, put `claim rules.all_hold(inventory, period, result)` on the function that
+calls it.
 
 **The inventory.** Its issuer links never dangle or form a cycle, and each name finds its own
 certificate. Once the JSON has been decoded, each of its entries arrives with its own name, kind,

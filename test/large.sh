@@ -2,6 +2,10 @@
 # Plans a wide inventory and a deep one, each of 100,000 certificates that are listed before their
 # issuers. Only the root is due, so every other renewal comes from the cascade.
 set -eu
+work=$(mktemp -d)
+trap 'rm -rf "$work"' EXIT
+cd "$work"
+
 count=100000
 
 # Each issuer signs $1 certificates.

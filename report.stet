@@ -1,7 +1,9 @@
 // Writes a plan for people to read: a table of the renewals in order, and then their warnings.
+pub module
+
 import unicode
+import ./cascade { Plan, Reason, Renewal, Warning }
 import ./inventory { Inventory }
-import ./planner { Plan, Reason, Renewal, Warning }
 
 pub fn text(plan: Plan) -> Text {
   // Laying the rows out is left to `format_table`, which is only tested.

@@ -1,6 +1,6 @@
 // Reads the printed table back, since the proofs stop where its rows are laid out.
+import ./cascade { Period }
 import ./inventory { Certificate, Kind, Name }
-import ./planner { Period }
 import ./times { Window }
 
 // Plans a chain in which each name issues the next, and only the root is due.
@@ -17,7 +17,7 @@ fn plan_of_chain(names: [Name]) -> Plan {
     })
   }
 
-  planner.plan(inventory, Period { start: 0 })
+  cascade.plan(inventory, Period { start: 0 })
 }
 
 test "each renewal has one line, in order, whatever its name" (root: Name, below: List<Name>) {

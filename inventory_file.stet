@@ -1,4 +1,6 @@
 // Reads an inventory from JSON, whose certificates may be in any order.
+pub module
+
 import json { Json }
 import ./inventory { Certificate, CertificateId, Inventory, InventoryError, Kind, Name }
 import ./times { Time, Window }
@@ -54,7 +56,7 @@ spec fn has_unique_names(entries: [Entry]) -> Bool {
   }
 }
 
-pub fn parse(source: [u8]) -> Inventory {
+pub fn parse(source: [u8]) -> Inventory fails EntryError | InventoryError | json.Error {
   claim if succeeds {
     json.decode_strict<File>(source) returns file and is_copied(file, result)
   }

@@ -1,4 +1,6 @@
 // A team's certificates, and who issued each one.
+pub module
+
 import idmap { Id, IdMap, NamedIdMap }
 import json { Json }
 import ./times { Lifetime, Seconds, Window }
@@ -82,7 +84,7 @@ pub fn Inventory.ids(self) -> List<CertificateId> { @certificates.by_id.ids() }
 
 // Adds a certificate, whose issuer has to be here already. It may outlive that issuer, as real ones
 // sometimes do.
-pub fn Inventory.add(edit self, certificate: Certificate) -> CertificateId {
+pub fn Inventory.add(edit self, certificate: Certificate) -> CertificateId fails InventoryError {
   claim succeeds
     == ((old self).find(certificate.name) is none
       and if certificate.issuer is some(issuer) { (old self).has(issuer) })

@@ -1,10 +1,10 @@
 // The command: reads an inventory, and prints its renewal plan.
 must be proved
 
+import cascade { Period }
 import cli
 import io
 import system
-import cascade { Period }
 import cascade/inventory_file
 import cascade/report
 import cascade/times { Seconds, Time }

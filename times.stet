@@ -1,4 +1,6 @@
 // Points and lengths of time, in whole seconds.
+pub module
+
 import time
 
 // Seconds since 1970 in UTC, in the years that a certificate can name, which are 0 to 9999.
@@ -15,7 +17,7 @@ pub data Window { not_before: Time, not_after: Time } where not_before <= not_af
 
 pub fn Window.length(self) -> Lifetime { Lifetime(Int(@not_after) - Int(@not_before) + 1) }
 
-pub const all_time = Window { not_before: -62_167_219_200, not_after: 253_402_300_799 }
+pub const all_time: Window = Window { not_before: -62_167_219_200, not_after: 253_402_300_799 }
 
 pub Time is Shown, FromText {
   misfit = "must be a date, or a time in whole seconds such as 2027-03-01T09:30:00Z"

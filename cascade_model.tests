@@ -1,7 +1,7 @@
 // Compares the planner with a slow model that's written from SPEC.md and NOTES.md. The times are
 // small, so that ties, expired certificates and issuers that aren't valid yet are all common.
+import ./cascade { Period, Renewal, Warning }
 import ./inventory { Certificate, Inventory, Kind }
-import ./planner { Period, Renewal, Warning }
 import ./times { Lifetime, Seconds, Time, Window }
 
 type Small = Int where 0 <= it <= 24
@@ -73,7 +73,7 @@ fn Model.inventory(self) -> Inventory {
 
 fn Model.check(self) {
   inventory = @inventory()
-  plan = planner.plan(inventory, Period { start: Time(@start), ahead: Seconds(@end - @start) })
+  plan = cascade.plan(inventory, Period { start: Time(@start), ahead: Seconds(@end - @start) })
   var expected = List<((Int, Int, Int), Renewal)>()
   for i, id in inventory.ids() {
     at = @renewal_time(i) else {

@@ -1,5 +1,6 @@
 // Works out which certificates to renew, when, and for how long.
-must only panic explicitly
+pub module
+must be proved
 
 import ./inventory { Certificate, CertificateId, Inventory }
 import ./rules
@@ -40,6 +41,8 @@ pub fn plan(inventory: Inventory, period: Period) -> Plan {
     rules.gets_lifetime(renewal, inventory.at(renewal.id).kind.lifetime, result.outcome)
   }
 
+  claim never panics
+
   plan_with_policy(inventory, period, (request, _) => request.certificate.kind.lifetime)
 }
 
@@ -50,7 +53,7 @@ pub fn plan_with_policy<E>(
   inventory: Inventory,
   period: Period,
   policy: readonly fn(Request, Inventory) -> Lifetime fails E,
-) -> Plan {
+) -> Plan fails E {
   claim if succeeds { rules.all_hold(inventory, period, result) }
 
   // Each lifetime is the policy's answer for that renewal, when it's shown the issuer's final

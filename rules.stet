@@ -1,7 +1,9 @@
 // The rules that a plan is proved to keep. They share no helpers with the planner, so that a slip
 // there can't change both.
+pub module
+
+import ./cascade { Period, Plan, Renewal }
 import ./inventory { Certificate, CertificateId, Inventory }
-import ./planner { Period, Plan, Renewal }
 import ./times { Lifetime, Time }
 
 const end_of_9999 = 253_402_300_799
