@@ -96,3 +96,11 @@ test "a reader that goes away ends the tool with 141" with scenarios {
     expect process.wait_for_exit(1m) == 141
   })
 }
+
+test "an issuer that ends in a leap second doesn't let a certificate outlive it" with scenarios {
+  input = example.replace("2027-04-15", "2027-06-30T23:59:60Z").replace(`"90d"`, `"1y"`)
+  with_tool(() => {
+    expect run_command("- --from 2027-01-25", input: input)
+      is CommandResult { exit_code: 2, stdout: "", .. }
+  })
+}
