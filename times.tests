@@ -33,3 +33,19 @@ test "what's printed reads back" (at: Time, length: Seconds) {
   expect Time.read("{at}") == at
   expect Seconds.read("{length}") == length
 }
+
+// Each minute is the last or first of a day, either on the writer's clock or in UTC.
+test "a timestamp is read as the very second that was written, or else refused" {
+  date = each("2027-02-28", "2027-06-30", "2027-07-01", "2027-12-31", "2028-01-01")
+  minute = each("00:00", "01:59", "18:29", "23:59", "24:00")
+  second = each(0, 1, 59, 60, 61)
+  (fraction, is_whole) = each(("", true), (".000", true), (".5", false), (".0000000001", false))
+  (zone, offset) = each(("Z", 0), ("+02:00", 7200), ("-05:30", -19_800))
+
+  clock = "{date}T{minute}:{second.zero_pad(2)}"
+  if Time.read("{clock}{fraction}{zone}") is some(at) {
+    expect is_whole and "{Time(Int(at) + offset)}" == "{clock}Z"
+  } else {
+    expect not is_whole or minute == "24:00" or second > 59
+  }
+}
