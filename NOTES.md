@@ -25,7 +25,7 @@
 - A window includes both of its ends, as in X.509. So a lifetime of 90 days from midnight ends at
   23:59:59, and a renewal in the very second of `not_after` isn't late.
 - A date alone means midnight UTC at its start, even for `not_after`. A day is 24 hours, and a year
-  is 365 days. A fraction of a second is refused.
+  is 365 days. A fraction of a second is refused, and so is a leap second, such as 23:59:60.
 - A certificate is due from the second at which it has exactly its lead time left. One that has
   already expired is due too.
 - A whole cascade is dated in the same second as the renewal at its top. The plan allows no time for

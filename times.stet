@@ -30,8 +30,8 @@ pub Time is Shown, FromText {
     if time.Date.parse(text) is some(date) { return Time.of(date.start_of_day().seconds()) }
     timestamp = time.Timestamp.parse(text) catch _ { return none }
 
-    // A fraction is refused, since rounding it either way would move an end of validity.
-    if has_fraction(text) { return none }
+    // Neither has a Time of its own, and rounding either way would move an end of validity.
+    if has_fraction(text) or is_leap_second(text) { return none }
     Time.of(timestamp.to_parts().0)
   }
 }
@@ -41,6 +41,9 @@ fn has_fraction(timestamp: Str) -> Bool {
   (_, some(rest)) = timestamp.cut('.') else return false
   rest.get(rest.skip(0, "0")) is some(byte) and byte.is_digit()
 }
+
+// This looks at the text too, since the parser reads 23:59:60 as the next day's first second.
+fn is_leap_second(timestamp: Str) -> Bool { timestamp.slice(16, 19) == ":60" }
 
 const units: [(Str, Int); 4] = [("d", 86_400), ("h", 3600), ("m", 60), ("s", 1)]
 
