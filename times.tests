@@ -49,3 +49,7 @@ test "a timestamp is read as the very second that was written, or else refused" 
     expect not is_whole or minute == "24:00" or second > 59
   }
 }
+
+test "a part finer than a nanosecond isn't dropped from a length" {
+  expect Seconds.read(each("1.0000000001s", "1s0.5ns", "0.33333333333333333334d")) is none
+}
