@@ -53,3 +53,33 @@ test "a timestamp is read as the very second that was written, or else refused" 
 test "a part finer than a nanosecond isn't dropped from a length" {
   expect Seconds.read(each("1.0000000001s", "1s0.5ns", "0.33333333333333333334d")) is none
 }
+
+// The number is `whole` and then `digits`, which end at the given decimal place.
+test "a length in any unit is read exactly if it's whole seconds, and else refused" {
+  (before, unit, nanoseconds) = each(
+    ("", "ns", 1),
+    ("", "us", 1000),
+    ("", " µs", 1000),
+    ("", "μs", 1000),
+    ("", "ms", 1_000_000),
+    ("", " msec", 1_000_000),
+    ("", "s", 1_000_000_000),
+    ("PT", "S", 1_000_000_000),
+    ("+", "m", 60_000_000_000),
+    ("PT", "M", 60_000_000_000),
+    ("", " hours", 3_600_000_000_000),
+    ("", "y", 31_536_000_000_000_000),
+  )
+  whole = each(0, 1000)
+  (digits, places) = each((0, 18), (5, 1), (1, 4), (78_125, 7), (1, 7), (1, 9), (10, 10), (1, 18))
+
+  scale = i128(10.pow(places))
+  scaled_length = (whole * scale + digits) * nanoseconds
+  scaled_second = scale * 1_000_000_000
+  text = "{before}{whole}.{digits.zero_pad(places)}{unit}"
+  if scaled_length % scaled_second == 0 {
+    expect Seconds.read(text) == Seconds(Int(scaled_length / scaled_second))
+  } else {
+    expect Seconds.read(text) is none
+  }
+}
