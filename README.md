@@ -106,7 +106,7 @@ which both the code and the claims use.
 **Only tested:**
 - Which chain goes first within one second, against a slow model that checks the whole plan.
 - Opening the right file, decoding JSON and the options, and the exit code for bad options.
-- Reading and writing times and lengths. In a length, a part finer than a nanosecond goes unnoticed.
+- Reading and writing times and lengths.
 - Lining up the table, and the wording of warnings and errors.
 - Speed: 100,000 certificates, both wide and deep, are planned in under a second.
 

@@ -39,7 +39,14 @@ pub Time is Shown, FromText {
 // This looks at the text, since the parser drops every digit after the ninth.
 fn has_fraction(timestamp: Str) -> Bool {
   (_, some(rest)) = timestamp.cut('.') else return false
-  rest.get(rest.skip(0, "0")) is some(byte) and byte.is_digit()
+  cut_places(rest).0 > 0
+}
+
+// Takes the text after a decimal point. Returns how many places it has, not counting zeros at the
+// end, and what follows them.
+fn cut_places(text: Str) -> (Size, Str) {
+  end = text.skip(0, ascii_set("0123456789"))
+  (text[..end].trim_end_chars("0").size, text[end..])
 }
 
 // This looks at the text too, since the parser reads 23:59:60 as the next day's first second.
@@ -63,6 +70,7 @@ pub Seconds is Shown, FromText {
   fn read(text: Str) -> Seconds? {
     duration = try time.parse_duration(text)
     if Duration.from_seconds(duration.seconds()) != duration { return none }
+    if splits_a_nanosecond(text) { return none }
 
     // The parser rounds down to a microsecond, so stray nanoseconds only show once it's negated.
     unsigned = text.trim_chars(ascii_set("+-")).replace(" ", "")
@@ -72,4 +80,20 @@ pub Seconds is Shown, FromText {
 
     Seconds.of(duration.seconds())
   }
+}
+
+// The parser drops such a part of any number in a length, so it only shows in the text.
+fn splits_a_nanosecond(length: Str) -> Bool {
+  length.split('.').list()[1..].any(rest => {
+    (places, unit) = cut_places(rest)
+    places > places_to_a_nanosecond(unit.trim_start())
+  })
+}
+
+// The text may go on after the unit. In a unit above a second, a number with over nine places is
+// never whole seconds.
+fn places_to_a_nanosecond(unit: Str) -> Int {
+  if unit.starts_with("ns") { return 0 }
+  if ["us", "µs", "μs"].any(micro => unit.starts_with(micro)) { return 3 }
+  if unit.starts_with("ms") { 6 } else { 9 }
 }
