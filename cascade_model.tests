@@ -2,6 +2,7 @@
 // small, so that ties, expired certificates and issuers that aren't valid yet are all common.
 import ./cascade { Period, Renewal, Warning }
 import ./inventory { Certificate, Inventory, Kind }
+import ./report
 import ./times { Lifetime, Seconds, Time, Window }
 
 type Small = Int where 0 <= it <= 24
@@ -113,4 +114,32 @@ test "every small chain of three matches the model" {
   }
 
   for start in 0..5 { Model { samples, start, end: start + 2 }.check() }
+}
+
+// The proofs only cover the policies in this project. This one may answer anything, and its plan
+// has to be the one for an inventory whose kinds have those lifetimes.
+test "any policy's plan is that of its lifetimes" (
+  samples: List<Sample>,
+  start: Small,
+  ahead: Small,
+  answers: [Lifetime; 3],
+) {
+  inventory = Model { samples, start, end: start + ahead }.inventory()
+  var answered = Inventory.new()
+  for i, id in inventory.ids() {
+    certificate = inventory.at(id)
+    _ = answered.add(Certificate {
+      ..certificate,
+      kind: Kind { ..certificate.kind, lifetime: answers[i % answers.size] },
+      issuer: certificate.issuer.map(issuer => answered.id_at(inventory.position_of(issuer))),
+    })
+  }
+
+  period = Period { start: Time(start), ahead: Seconds(ahead) }
+  plan = cascade.plan_with_policy(inventory, period, (request, _) => {
+    id = answered.find(request.certificate.name) else panic("both have the same names")
+    answered.at(id).kind.lifetime
+  })
+
+  expect report.text(plan) == report.text(cascade.plan(answered, period))
 }
