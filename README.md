@@ -24,10 +24,11 @@ Do the rows from top to bottom. The plan starts now, or at `--from`. It holds wh
 time by then, or will be within `--ahead`, and everything below that.
 
 The exit code is 0 for a plan, 1 for a plan in which a renewal falls past an expiry, 2 for bad input,
-and 3 if the plan couldn't be written.
+and 3 if the plan couldn't be written. A reader that closes the pipe early ends it with 141.
 
 The inventory is a JSON file, or `-` for standard input. Certificates may be in any order, and a root
-has no `issuer`. Times are dates or RFC 3339 timestamps, in whole seconds.
+has no `issuer`. Times are dates or RFC 3339 timestamps, in whole seconds. Lengths are written as
+`90d` or `1d12h`, in `y`, `w`, `d`, `h`, `m` and `s`. `m` is minutes, and there's no unit for months.
 
 ```json
 {
@@ -64,15 +65,16 @@ scope in front of its imports, as in `import team/cascade/inventory`.
 **The plan.** For every inventory and period, the plan that `plan` returns keeps these rules, which
 are written out in [rules.stet](rules.stet):
 
-- Each new certificate's validity lies inside its issuer's: the new one if the issuer is renewed too.
+- Each new certificate's validity lies inside that of the issuer that signs it: the new one if that
+  issuer is renewed too.
 - A certificate is in the plan exactly when it comes within its lead time during the period, or its
   issuer is in the plan. So a renewal reaches every descendant.
 - No certificate is in the plan twice.
 - The renewals are in order of time, and an issuer's comes before those of what it issued.
 - No renewal is dated before the start. Each has its whole lead time left, or else is at its first
   chance: the start, or when the issuer that signs the top of its own cascade becomes valid.
-- Nothing is renewed early. A cascade is done in one second, and not until some certificate in it is
-  due.
+- A cascade is done in one second, and not until some certificate in it is due. When a plan looks
+  ahead, that can be long before the issuer at its top is due.
 - If a certificate expires before its renewal, it would in any plan that kept the first two rules and
   dated nothing before the start.
 - Each new certificate gets exactly its kind's lifetime. Or else it's shorter, and ends in the same
@@ -98,17 +100,20 @@ handed to `unicode.format_table` to be lined up.
 
 **The command.** It plans the inventory that it read, for the period in its options. Unless the
 output is lost, it then prints that plan's report and nothing else, and exits with 1 if a renewal is
-late, or else 0. An inventory that's unreadable or refused gives 2, and lost output gives 3.
+late, or else 0. An inventory that's unreadable or refused gives 2, and a failed write gives 3,
+apart from a closed pipe.
 
 The proofs rely on Stet's libraries, and on `Inventory`'s one-line accessors, such as `at` and `find`,
 which both the code and the claims use.
 
 **Only tested:**
 - Which chain goes first within one second, against a slow model that checks the whole plan.
+- Policies other than those in this project.
 - Opening the right file, decoding JSON and the options, and the exit code for bad options.
 - Reading and writing times and lengths.
-- Lining up the table, and the wording of warnings and errors.
+- Lining up the table, and the text of warnings and errors, with the names and dates in it.
 - Speed: 100,000 certificates, both wide and deep, are planned in under a second.
 
-**Checked at run time:** an id that you pass to `at` or `reissue`, the ids in a `Plan` that you build
-yourself for `report.text`, and the limits on each name, time, length and window that you make.
+**Checked at run time:** the limits on each name, time, length and window that you make, and that an
+id you pass in finds a certificate. Nothing checks which inventory an id came from, and one from
+another inventory may find an unrelated certificate. Use `find` to go from one inventory to another.
